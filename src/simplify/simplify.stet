@@ -1,0 +1,36 @@
+// Simplifies a profile from above: the result never dips below a sample.
+pub module
+
+part reach
+
+import geometry { Centimetres, Point, interpolate, is_in_order, max_centimetres }
+
+pub type Tolerance = Int where 0 <= it <= max_centimetres
+
+// Whether a line at this elevation is on or above the sample, and within the tolerance of it.
+pub spec fn clears(elevation: Int, sample: Point, tolerance: Int) -> Bool {
+  sample.elevation <= elevation <= sample.elevation + tolerance
+}
+
+// Whether the line from `start` to `end` clears every sample along it, including those at its ends.
+pub spec fn covers(start: Point, end: Point, samples: [Point], tolerance: Int) -> Bool {
+  start.distance < end.distance and every sample in samples {
+    if start.distance <= sample.distance <= end.distance {
+      clears(interpolate(start, end, sample.distance), sample, tolerance)
+    }
+  }
+}
+
+// A point of a simplified profile. It stands at the distance of the sample with this index.
+data Vertex { index: Size, point: Point }
+
+spec fn stands_on(vertex: Vertex, samples: [Point], tolerance: Int) -> Bool {
+  vertex.index < samples.size
+    and vertex.point.distance == samples[vertex.index].distance
+    and clears(vertex.point.elevation, samples[vertex.index], tolerance)
+}
+
+// Whether `end` may be the next vertex after `start`.
+spec fn reaches(start: Vertex, end: Vertex, samples: [Point], tolerance: Int) -> Bool {
+  stands_on(end, samples, tolerance) and covers(start.point, end.point, samples, tolerance)
+}
