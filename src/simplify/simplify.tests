@@ -1,3 +1,5 @@
+import random
+
 // Surveys are drawn small, so that ties and lines that just touch a sample are common.
 type Gap = Int where 1 <= it <= 4
 type Height = Int where -6 <= it <= 6
@@ -49,4 +51,95 @@ test "a scan finds the lowest and the highest end at every sample that a line ca
         == expected.filter(end => end.index >= first_index)
     }
   }
+}
+
+fn simplified(samples: [Point], tolerance: Tolerance) -> List<Point> {
+  survey = Profile.of(samples) else panic("the samples are in order")
+  simplify(survey, tolerance).points
+}
+
+fn points(pairs: [(Centimetres, Centimetres)]) -> List<Point> {
+  pairs.map(((distance, elevation)) => Point { distance, elevation })
+}
+
+fn expect_envelope(vertices: [Point], samples: [Point], tolerance: Int) {
+  expect vertices.first() == samples.first() and vertices.last() == samples.last()
+  for i in 1..vertices.size {
+    expect vertices[i - 1].distance < vertices[i].distance
+    expect model_covers(vertices[i - 1], vertices[i], samples, tolerance)
+  }
+}
+
+test "a simplified profile stays on top, within the tolerance, and keeps its ends" (
+  survey: Survey,
+  tolerance: SmallTolerance,
+) {
+  samples = samples_of(survey)
+  expect_envelope(simplified(samples, tolerance), samples, tolerance)
+}
+
+test "one or two samples are kept as they are" {
+  for samples in [points([(7, -2)]), points([(7, -2), (8, 90)])] {
+    expect simplified(samples, each(0, 1000)) == samples
+  }
+}
+
+test "samples on a line that's rounded up need only its ends" {
+  expect simplified(points([(0, 0), (1, 1), (2, 1), (3, 1), (4, 2), (6, 2)]), 0)
+    == points([(0, 0), (6, 2)])
+}
+
+test "a dip is bridged only if it's within the tolerance, and a bump is never cut" {
+  dip = points([(0, 0), (10, -5), (20, 0)])
+  expect simplified(dip, 5) == points([(0, 0), (20, 0)])
+  expect simplified(dip, 4).size == 3
+  expect simplified(points([(0, 0), (10, 1), (20, 0)]), 1000).size == 3
+}
+
+test "the largest numbers don't overflow" {
+  far = max_centimetres
+  samples = points([(-far, -far), (1 - far, far), (0, -far), (1, far), (far - 1, far), (far, -far)])
+  vertices = simplified(samples, each(0, 1, far))
+  expect vertices.first() == samples.first() and vertices.last() == samples.last()
+}
+
+// Hills with up to `noise` centimetres of roughness on them.
+fn rough_ground(seed: u64, count: Size, noise: Size) -> List<Point> {
+  var rng = random.new(seed), samples = List<Point>(), slope = 0, elevation = 0
+  for distance in 0..count {
+    slope += rng.below(3) - 1
+    elevation += slope
+    samples.push(Point { distance, elevation: elevation / 4 + rng.below(noise + 1) })
+  }
+
+  samples
+}
+
+// The fewest vertices that any route has, found by trying every line between two candidates.
+fn model_fewest_vertices(samples: [Point], tolerance: Int) -> Int {
+  var fewest: List<(Size, Point, Int)> = [(0, samples[0], 1)]
+  for index in 1..samples.size {
+    for end in model_candidates(
+      samples[index],
+      if index == samples.size - 1 { 0 } else { tolerance },
+    ) {
+      var best = samples.size
+      for (start_index, start, count) in fewest {
+        if start_index == index or count + 1 >= best { continue }
+        if model_covers(start, end, samples[start_index..=index], tolerance) { best = count + 1 }
+      }
+
+      fewest.push((index, end, best))
+    }
+  }
+
+  fewest[fewest.size - 1].2
+}
+
+test "on rough ground, a route has within a tenth of the fewest vertices" {
+  samples = rough_ground(each(1, 2, 3), 150, each(0, 4, 8))
+  vertices = simplified(samples, 8)
+  expect_envelope(vertices, samples, 8)
+  fewest = model_fewest_vertices(samples, 8)
+  expect fewest <= vertices.size <= fewest + fewest.ceil_div(10)
 }
