@@ -59,7 +59,7 @@ fn next_arrivals(
   tolerance: Tolerance,
 ) -> List<Arrival> {
   proved require is_in_order(samples), is_search_tree(stops, samples, tolerance)
-  proved require stops[stops.size - 1].vertex.index < samples.size - 1
+  proved require round_start <= stops.size, stops[stops.size - 1].vertex.index < samples.size - 1
 
   claim result.size > 0
   claim every arrival in result {
@@ -67,14 +67,13 @@ fn next_arrivals(
       and arrival.highest.advances(stops, samples, tolerance)
   }
 
-  // A line straight to the next sample always works, so every round gets farther.
   first_index = stops[stops.size - 1].vertex.index + 1
-  next_sample = Vertex { index: first_index, point: samples[first_index] }
-  var arrivals: List<Arrival?> = [
-    Arrival.at(Stop { vertex: next_sample, previous: stops.size - 1 }),
-  ]
+  var arrivals = List<Arrival?>()
 
-  for previous in round_start..stops.size {
+  // The first line to reach a point keeps it, so the least raised stops go first.
+  var starts = List.filled_by(stops.size - round_start, i => Size(round_start + i))
+  starts.sort_by(at => stops[at].vertex.raise(samples))
+  for previous in starts {
     invariant are_sound(arrivals, stops, samples, tolerance)
 
     for vertex in reachable_from(stops[previous].vertex, first_index, samples, tolerance) {
@@ -85,6 +84,12 @@ fn next_arrivals(
     }
   }
 
+  // A line straight to the next sample always works, so every round gets farther.
+  next_sample = Vertex { index: first_index, point: samples[first_index] }
+  short_step = Stop { vertex: next_sample, previous: stops.size - 1 }
+  prove short_step.advances(stops, samples, tolerance)
+  add_arrival(edit arrivals, 0, short_step)
+  prove are_sound(arrivals, stops, samples, tolerance)
   arrivals.filter_map(arrival => arrival)
 }
 
@@ -94,7 +99,7 @@ fn add_arrival(edit arrivals: List<Arrival?>, offset: Size, stop: Stop) {
 }
 
 spec fn are_sound(arrivals: [Arrival?], stops: [Stop], samples: [Point], tolerance: Int) -> Bool {
-  arrivals.size > 0 and arrivals[0] is not none and every slot in arrivals {
+  every slot in arrivals {
     if slot is some(arrival) {
       arrival.lowest.advances(stops, samples, tolerance)
         and arrival.highest.advances(stops, samples, tolerance)

@@ -1,7 +1,7 @@
 // Simplifies a profile from above: the result never dips below a sample.
 pub module
 
-part reach, search
+part reach, search, tidy
 
 import geometry { Centimetres, Point, Profile, interpolate, is_in_order, max_centimetres }
 
@@ -21,6 +21,39 @@ pub spec fn covers(start: Point, end: Point, samples: [Point], tolerance: Int) -
   }
 }
 
+// Whether two lines that meet at this distance and elevation would cover from `before` to `after`.
+pub spec fn can_pass_through(
+  before: Point,
+  distance: Centimetres,
+  elevation: Int,
+  after: Point,
+  samples: [Point],
+  tolerance: Int,
+) -> Bool {
+  -max_centimetres <= elevation <= max_centimetres
+    and covers(before, Point { distance, elevation }, samples, tolerance)
+    and covers(Point { distance, elevation }, after, samples, tolerance)
+}
+
+// Whether `vertex` can be neither left out nor lowered by a centimetre, given its neighbours.
+pub spec fn is_needed(
+  before: Point,
+  vertex: Point,
+  after: Point,
+  samples: [Point],
+  tolerance: Int,
+) -> Bool {
+  not covers(before, after, samples, tolerance)
+    and not can_pass_through(
+      before,
+      vertex.distance,
+      vertex.elevation - 1,
+      after,
+      samples,
+      tolerance,
+    )
+}
+
 // Returns a profile with few vertices that's never below the survey, nor above it by more than the
 // tolerance. Each vertex is at a surveyed distance.
 pub fn simplify(survey: Profile, tolerance: Tolerance) -> Profile {
@@ -29,17 +62,32 @@ pub fn simplify(survey: Profile, tolerance: Tolerance) -> Profile {
     result.elevation_at(sample.distance) is some(elevation) and clears(elevation, sample, tolerance)
   }
 
-  route = find_route(survey.points, tolerance)
+  claim every i in 1..result.points.size - 1 {
+    is_needed(
+      result.points[i - 1],
+      result.points[i],
+      result.points[i + 1],
+      survey.points,
+      tolerance,
+    )
+  }
+
+  route = tidied(find_route(survey.points, tolerance), survey.points, tolerance)
   Profile.of(route.map(vertex => vertex.point)) else panic("a route's distances increase")
 }
 
 // A point of a simplified profile. It stands at the distance of the sample with this index.
 data Vertex { index: Size, point: Point }
 
+// How far the vertex is above the ground.
+fn Vertex.raise(self, samples: [Point]) -> Int { @point.elevation - samples[@index].elevation }
+
+spec fn is_placed(vertex: Vertex, samples: [Point]) -> Bool {
+  vertex.index < samples.size and vertex.point.distance == samples[vertex.index].distance
+}
+
 spec fn stands_on(vertex: Vertex, samples: [Point], tolerance: Int) -> Bool {
-  vertex.index < samples.size
-    and vertex.point.distance == samples[vertex.index].distance
-    and clears(vertex.point.elevation, samples[vertex.index], tolerance)
+  is_placed(vertex, samples) and clears(vertex.point.elevation, samples[vertex.index], tolerance)
 }
 
 // Whether `end` may be the next vertex after `start`.

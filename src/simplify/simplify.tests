@@ -78,6 +78,51 @@ test "a simplified profile stays on top, within the tolerance, and keeps its end
   expect_envelope(simplified(samples, tolerance), samples, tolerance)
 }
 
+test "no vertex can be left out, or lowered by any amount" (
+  survey: Survey,
+  tolerance: SmallTolerance,
+) {
+  samples = samples_of(survey)
+  vertices = simplified(samples, tolerance)
+  for i in 1..vertices.size - 1 {
+    (before, vertex, after) = (vertices[i - 1], vertices[i], vertices[i + 1])
+    expect not model_covers(before, after, samples, tolerance)
+    for drop in 1..=tolerance {
+      lower = Point { ..vertex, elevation: vertex.elevation - drop }
+      expect not (model_covers(before, lower, samples, tolerance)
+        and model_covers(lower, after, samples, tolerance))
+    }
+  }
+}
+
+test "a corner isn't raised if it needn't be" {
+  ridge = points([(0, 0), (10, 50), (20, 100), (30, 50), (40, 0)])
+  expect simplified(ridge, each(0, 10, 500)) == points([(0, 0), (20, 100), (40, 0)])
+}
+
+test "a densely surveyed embankment needs four vertices, all on the ground" {
+  samples = List.filled_by(3001, distance => Point {
+    distance,
+    elevation: min(min(distance, 3000 - distance), 1000),
+  })
+
+  vertices = simplified(samples, each(0, 5, 50))
+  expect vertices.size == 4 and vertices.all(vertex => samples.has(vertex))
+}
+
+test "a generous tolerance isn't used up without need" {
+  hill = List.filled_by(101, distance => Point { distance, elevation: distance * (100 - distance) })
+  vertices = simplified(hill, 1_000_000)
+
+  // The lowest tent reaches about 5,000.
+  expect vertices.size == 3 and vertices[1].elevation < 5500
+}
+
+test "a vertex is raised to carry its lines over a rounded hill" {
+  hill = points([(0, 0), (10, 30), (20, 40), (30, 30), (40, 0)])
+  expect simplified(hill, 20) == points([(0, 0), (20, 59), (40, 0)])
+}
+
 test "one or two samples are kept as they are" {
   for samples in [points([(7, -2)]), points([(7, -2), (8, 90)])] {
     expect simplified(samples, each(0, 1000)) == samples
