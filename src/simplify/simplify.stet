@@ -57,6 +57,7 @@ pub spec fn is_needed(
 // Returns a profile with few vertices that's never below the survey, nor above it by more than the
 // tolerance. Each vertex is at a surveyed distance.
 pub fn simplify(survey: Profile, tolerance: Tolerance) -> Profile {
+  claim never panics
   claim result.first() == survey.first() and result.last() == survey.last()
   claim every sample in survey.points {
     result.elevation_at(sample.distance) is some(elevation) and clears(elevation, sample, tolerance)
