@@ -1,0 +1,168 @@
+// Keeps revisions in a folder. A revision's samples are saved first, and it exists from the moment
+// that the catalog's log has its entry.
+pub module
+
+import error
+import geometry { Profile }
+import io
+import system
+import tasks
+import formats/catalog { Catalog, Entry, PathName }
+import formats/sample_file
+import server/wal
+import ./draft
+import ./layout
+
+pub type StoreError =
+  | no_store
+  | damaged_log(error.Error)
+  | lost_entries
+  | missing_samples(Entry)
+  | damaged_samples(Entry, sample_file.Damage)
+  | log_unavailable(error.Error)
+  | log_refused(system.FsError)
+  | log_stuck
+  | unconfirmed
+
+pub StoreError is Shown {
+  fn text(self) -> LogLine {
+    match self {
+      :no_store => "there's no store in that folder"
+      :damaged_log(e) => "the catalog is damaged: {e}"
+      :lost_entries => "the catalog is damaged: there are saved revisions that it doesn't list"
+      :missing_samples(entry) => "{describe(entry)} is damaged: its file of samples is missing"
+      :damaged_samples(entry, damage) => "{describe(entry)} is damaged: {damage.message}"
+      :log_unavailable(e) => "couldn't open the catalog: {e}"
+      :log_refused(reason) => "couldn't write the catalog, so nothing was stored: {reason}"
+      :log_stuck => "couldn't sync the catalog, so nothing was stored"
+      :unconfirmed => "couldn't sync the catalog, so the revision may or may not have been stored"
+    }
+  }
+}
+
+fn describe(entry: Entry) -> LogLine { "revision {entry.revision} of {entry.path}" }
+
+// A store as it was when it was opened. Its revisions never change, so it needs no lock.
+pub type Store { folder: Path, pub readonly catalog: Catalog }
+
+pub fn open(folder: Path) -> Store fails StoreError | io.Error {
+  _lock = io.lock("{folder}/", shared: true) catch io.Error { reason: :missing, .. } {
+    fail StoreError.no_store
+  }
+
+  require_no_lost_log(folder)
+  if not layout.has_log(folder) { fail StoreError.no_store }
+
+  // An import that was killed may have left an entry that isn't durable yet. If it were shown and
+  // then lost in a power cut, its number would be given to other samples.
+  for file in layout.log_files(folder) {
+    io.sync(file) catch io.Error { reason: :read_only | :unsupported, .. } {}
+  }
+
+  var catalog = Catalog.new()
+  wal.read(folder, layout.log_name, record => replay(edit catalog, record)) catch e {
+    fail log_error(e)
+  }
+
+  require_no_lost_entries(folder, catalog)
+  Store { folder, catalog }
+}
+
+pub fn Store.load(self, entry: Entry) -> Profile fails StoreError | io.Error {
+  load(@folder, entry)
+}
+
+// Stores a survey as the path's next revision, and creates the store if there's none.
+pub fn add_revision(folder: Path, path: PathName, survey: Profile) -> Entry
+    fails StoreError | io.Error {
+  // A revision is only reported as stored once the log has confirmed its entry.
+  claim if succeeds {
+    any wal.write(record) returned position {
+      Entry.decode(record) == result and wal.wait_synced(position) returned true
+    }
+  }
+
+  io.make_folders(folder)
+  _lock = io.lock("{folder}/")
+  require_no_lost_log(folder)
+
+  var catalog = Catalog.new()
+  var log = wal.open_existing(
+    folder,
+    layout.log_name,
+    record => replay(edit catalog, record),
+  ) catch e {
+    fail log_error(e)
+  }
+
+  require_no_lost_entries(folder, catalog)
+
+  // This isn't a `BlockingLog`, which never notes its length, and so can't tell if it loses its
+  // end.
+  log.disable_checkpoints()
+  with wal.Wal = edit log {
+    tasks.cancel_when(
+      () => write_revision(folder, catalog, path, survey),
+      () => wal.run_writer(_ => false, _ => true),
+    )
+  }
+}
+
+fn write_revision(folder: Path, catalog: Catalog, path: PathName, survey: Profile) -> Entry {
+  // An entry is only logged once its samples are durable, and have read back as the survey.
+  claim before wal.write(_) {
+    io.save returned _ and any load(_, _) returned copied { copied.points == survey.points }
+  }
+
+  // The next file is only known to be free once the log's recovery from any crash is durable.
+  if not wal.wait_synced(wal.last_seq()) { fail StoreError.log_stuck }
+
+  pending = draft.begin(folder, catalog, path, survey)
+  read_back(folder, pending.entry(), survey) catch e {
+    pending.abandon()
+    fail e
+  }
+
+  pending.commit()
+}
+
+fn read_back(folder: Path, entry: Entry, survey: Profile) {
+  if load(folder, entry).points != survey.points {
+    fail StoreError.damaged_samples(entry, :malformed)
+  }
+}
+
+fn load(folder: Path, entry: Entry) -> Profile {
+  claim if succeeds {
+    any sample_file.verify(_, checked) returned profile {
+      checked == entry and profile.points == result.points
+    }
+  }
+
+  saved = io.read(layout.samples_path(folder, entry.file)) catch io.Error { reason: :missing, .. } {
+    fail StoreError.missing_samples(entry)
+  }
+
+  sample_file.verify(saved, entry) catch damage { fail StoreError.damaged_samples(entry, damage) }
+}
+
+fn replay(edit catalog: Catalog, record: [u8]) -> Bool {
+  Entry.decode(record) is some(entry) and catalog.add(entry)
+}
+
+fn log_error(e: error.Error) -> StoreError {
+  if e.cause is :damaged { :damaged_log(e) } else { :log_unavailable(e) }
+}
+
+// The log is made before any samples are saved, so samples without a log mean that it was lost.
+fn require_no_lost_log(folder: Path) {
+  if not layout.has_log(folder) and io.exists(layout.samples_folder(folder)) {
+    fail StoreError.lost_entries
+  }
+}
+
+// An interrupted import leaves at most one file beyond those in the catalog. If there's a second,
+// the catalog is out of date, as after a partial restore, and an import would overwrite revisions.
+fn require_no_lost_entries(folder: Path, catalog: Catalog) {
+  if io.exists(layout.samples_path(folder, catalog.file_count + 2)) { fail StoreError.lost_entries }
+}
