@@ -49,6 +49,11 @@ pub fn Catalog.find(self, path: Str, revision: Int) -> Entry? {
   (try @revisions.get(path)).get(revision - 1)
 }
 
+// Every revision, sorted by path and then by number.
+pub fn Catalog.entries(self) -> List<Entry> {
+  @revisions.keys().sorted().flat_map(path => copy @revisions[path])
+}
+
 // The entry for the next revision of this path.
 pub fn Catalog.next_entry(self, path: PathName, sample_count: Size, checksum: u64) -> Entry {
   claim @is_next(result)
@@ -59,7 +64,8 @@ pub fn Catalog.next_entry(self, path: PathName, sample_count: Size, checksum: u6
     every entry in entries { entry.file != result.file }
   }
 
-  Entry { path, revision: @revision_count(path) + 1, file: @file_count + 1, sample_count, checksum }
+  file = Size.of(@file_count + 1) else panic("the entries that were counted fit in memory")
+  Entry { path, revision: @revision_count(path) + 1, file, sample_count, checksum }
 }
 
 pub fn Catalog.is_next(self, entry: Entry) -> Bool {

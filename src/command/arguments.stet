@@ -1,0 +1,30 @@
+// The command line. The comments on these types are its help.
+pub module
+
+import cli
+import simplify { Tolerance }
+import formats/catalog { PathName }
+
+// Keeps revisions of surveyed terrain profiles, and simplifies them without going below the ground.
+pub data Arguments {
+  store: cli.File,  // the store's folder
+  command: Command,
+}
+
+pub type Command =
+  // store a CSV file, or - for standard input, as the path's next revision
+  | add(path: PathName, file: cli.FileOrDash)
+  | show(path: PathName, Show)  // print a revision as CSV
+  | list(path: PathName?)       // list the revisions of one path, or of all
+
+pub data Show {
+  revision: Int?,         // which revision, if not the latest
+  tolerance: Tolerance?,  // simplify it, staying at most this far above the ground
+}
+
+pub Arguments is cli.Cli { store as "STORE", command as "COMMAND" }
+pub Command is cli.Cli { add as "import" }
+
+pub Show is cli.Cli {
+  revision as "-r --revision N", tolerance as "-t --tolerance CM"
+}

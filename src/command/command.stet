@@ -1,0 +1,102 @@
+// Carries out a command, prints what it has to say, and chooses the exit code.
+pub module
+
+import csv
+import io
+import simplify { simplify }
+import storage { Store, StoreError }
+import formats/catalog { Entry, PathName }
+import formats/profile_csv
+import ./arguments { Command, Show }
+
+table Status  | exit_code: u8 {
+  refused     | 1
+  failed      | 2
+  damaged     | 3
+  unconfirmed | 4
+  output_lost | 5
+}
+
+type NotFound = path(Text) | revision(path: Text, revision: Int, latest: Size)
+
+NotFound is Shown {
+  fn text(self) -> LogLine {
+    match self {
+      :path(path) => "there's no path called {path}"
+      :revision(path, revision, latest) =>
+        "there's no revision {revision} of {path}, whose latest is {latest}"
+    }
+  }
+}
+
+pub fn run(folder: Path, command: Command) -> u8 {
+  output = output_of(folder, command) catch failure {
+    return match failure {
+      NotFound(e) => report(:refused, "{e}")
+      profile_csv.ParseError(e) => report(:refused, "{e}")
+      StoreError(e) => report(status_of(e), "{e}")
+      io.Error(e) => report(:failed, "{e}")
+    }
+  }
+
+  io.with_stdout(print => print(output)) catch e {
+    return report(:output_lost, "the command finished, but its output was lost: {e}")
+  }
+
+  0
+}
+
+fn report(status: Status, message: LogLine) -> u8 {
+  io.report(status.exit_code, "profiles: {message}")
+}
+
+fn status_of(e: StoreError) -> Status {
+  match e {
+    :no_store | :log_unavailable(_) | :log_refused(_) | :log_stuck => :failed
+    :damaged_log(_) | :lost_entries | :missing_samples(_) | :damaged_samples(_, _) => :damaged
+    :unconfirmed => :unconfirmed
+  }
+}
+
+fn output_of(folder: Path, command: Command) -> Text {
+  match command {
+    :add(path, file) => add(folder, path, file.path())
+    :show(path, options) => show(storage.open(folder), path, options)
+    :list(path) => list(storage.open(folder), path)
+  }
+}
+
+fn add(folder: Path, path: PathName, file: Path?) -> Text {
+  survey = profile_csv.parse(io.reader_or_stdin(file).read_all())
+  entry = storage.add_revision(folder, path, survey)
+  "stored revision {entry.revision} of {path}: {entry.sample_count.with_noun("sample", "samples")}\n"
+}
+
+fn show(store: Store, path: PathName, options: Show) -> Text {
+  survey = store.load(find(store, path, options.revision))
+  tolerance = options.tolerance else return profile_csv.render(survey)
+  profile_csv.render(simplify(survey, tolerance))
+}
+
+// With no revision, this finds the latest.
+fn find(store: Store, path: PathName, revision: Int?) -> Entry {
+  latest = store.catalog.revision_count(path)
+  if latest == 0 { fail NotFound.path(path) }
+  wanted = revision else latest
+  store.catalog.find(path, wanted) else fail NotFound.revision(path, wanted, latest)
+}
+
+fn list(store: Store, path: PathName?) -> Text {
+  entries = match path {
+    some(name) => store.catalog.revisions.get(name) else fail NotFound.path(name)
+    none => store.catalog.entries()
+  }
+
+  var table = csv.Writer.for_programs(',', line_ending: :lf)
+  table.write_row(["path", "revision", "samples"])
+  for entry in entries {
+    table.write_row([entry.path, "{entry.revision}", "{entry.sample_count}"])
+  }
+
+  table.take_text()
+}
