@@ -1,5 +1,8 @@
 // These tests run the real main on a simulated machine.
-import server/scenarios { CommandResult, run_command }
+import sim
+import server/scenarios {
+  CommandResult, check_all_or_nothing, check_concurrent, power_loss, run_command, start_command,
+}
 
 const header = "distance_cm,elevation_cm\n"
 const hill = "0,0\n10,30\n20,40\n30,30\n40,0\n"
@@ -88,5 +91,76 @@ test "an import reads back, and changes nothing that an earlier revision returns
       answers["{raw} -t 9"] = run_command("db show {name} -t 9")
       for query, answer in answers { expect run_command(query) == answer }
     }
+  })
+}
+
+fn state_queries() -> List<Text> {
+  ["db list", "db show hill -r 1", "db show hill -r 2", "db show hill", "db show dale"]
+}
+
+test "whatever fails, an import leaves a whole revision or none" with scenarios {
+  set_time_limit(120s)
+
+  // The log notes its length here, which is greater if it had to write an entry again.
+  ignored_files: List<Text> = ["db/catalog.end"]
+  with_store(
+    () => check_all_or_nothing(
+      "db import hill hill.csv",
+      reads: state_queries(),
+      ignored_files: ignored_files,
+    )
+  )
+}
+
+table Concurrent | arguments: Str {
+  import_hill    | "db import hill hill.csv"
+  import_other   | "db import hill resurvey.csv"
+  import_dale    | "db import dale hill.csv"
+  show           | "db show hill"
+}
+
+test "two commands at once act as if one ran after the other" (
+  first: Concurrent,
+  second: Concurrent,
+) with scenarios {
+  set_time_limit(120s)
+  with_store(() => check_concurrent(first.arguments, second.arguments, reads: state_queries()))
+}
+
+test "imports that race to create a store each get a revision of their own" with scenarios {
+  set_time_limit(120s)
+  with_tool(() => {
+    var reports = List<(Text, Text)>()
+    simulate(only: [], () => {
+      surveys: List<Text> = ["0,1\n", "0,2\n", "0,3\n"]
+      imports = surveys.map(survey => start_command("db import hill -", piped_input: survey.bytes))
+      for at, process in imports {
+        expect process.wait_for_exit(1h) == 0
+        reports.push((process.stdout(), surveys[at]))
+      }
+    })
+
+    expect reports.size == 3
+    for at, (report, survey) in reports.sorted() {
+      expect report == "stored revision {at + 1} of hill: 1 sample\n"
+      expect run_command("db show hill -r {at + 1}") == printed("{header}{survey}")
+    }
+  })
+}
+
+test "a revision that was reported or seen survives a power cut, even a store's first"
+    with scenarios {
+  set_time_limit(120s)
+  with_tool(() => {
+    var exit_code = -1
+    simulate(() => { exit_code = run_command("db import hill hill.csv").exit_code })
+
+    seen = run_command("db show hill -r 1")
+    expect seen == printed("{header}{hill}") or (exit_code != 0 and seen.exit_code is 1 | 2)
+
+    power_loss()
+    expect run_command("db import hill resurvey.csv").exit_code == 0
+    expect run_command("db show hill") == printed("{header}{resurvey}")
+    if seen.exit_code == 0 { expect run_command("db show hill -r 1") == seen }
   })
 }
