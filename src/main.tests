@@ -1,7 +1,8 @@
 // These tests run the real main on a simulated machine.
 import sim
 import server/scenarios {
-  CommandResult, check_all_or_nothing, check_concurrent, power_loss, run_command, start_command,
+  CommandResult, check_all_or_nothing, check_concurrent, power_loss, read_file_bytes, remove_file,
+  run_command, start_command, write_file,
 }
 
 const header = "distance_cm,elevation_cm\n"
@@ -95,7 +96,7 @@ test "an import reads back, and changes nothing that an earlier revision returns
 }
 
 fn state_queries() -> List<Text> {
-  ["db list", "db show hill -r 1", "db show hill -r 2", "db show hill", "db show dale"]
+  ["db list", "db show hill -r 1", "db show hill -r 2", "db show hill", "db show dale", "db check"]
 }
 
 test "whatever fails, an import leaves a whole revision or none" with scenarios {
@@ -162,5 +163,80 @@ test "a revision that was reported or seen survives a power cut, even a store's 
     expect run_command("db import hill resurvey.csv").exit_code == 0
     expect run_command("db show hill") == printed("{header}{resurvey}")
     if seen.exit_code == 0 { expect run_command("db show hill -r 1") == seen }
+  })
+}
+
+fn contents_of(file: Str) -> List<u8> {
+  read_file_bytes(file) else panic("the store has this file")
+}
+
+test "check names every damaged revision, and the others can still be read" with scenarios {
+  with_store(() => {
+    expect run_command("db import dale hill.csv").exit_code == 0
+    expect run_command("db check") == printed("ok: 3 revisions of 2 paths\n")
+
+    write_file("db/revisions/000002.samples", contents_of("db/revisions/000001.samples"))
+    remove_file("db/revisions/000003.samples")
+    missing = refusal(3, "revision 1 of dale is damaged: its file of samples is missing")
+    swapped = refusal(3, "revision 2 of hill is damaged: its samples don't match their checksum")
+    expect run_command("db show dale") == missing
+    expect run_command("db show hill -t 5") == swapped
+    expect run_command("db show hill -r 1") == printed("{header}{hill}")
+    expect run_command("db check") == CommandResult {
+      exit_code: 3,
+      stderr: "{missing.stderr}{swapped.stderr}profiles: 2 of 3 revisions failed the check\n",
+    }
+  })
+}
+
+// With a catalog that lacks a revision, an import would give its number to other samples.
+fn expect_damaged_catalog() {
+  for command in ["db check", "db show hill", "db import hill hill.csv", "db check"] {
+    outcome = run_command(command)
+    expect outcome.exit_code == 3 and outcome.stderr.contains("the catalog is damaged")
+  }
+}
+
+test "damage to the log is reported, unless it's after the last entry and loses nothing"
+    with scenarios {
+  set_time_limit(120s)
+  with_store(() => {
+    log = contents_of("db/catalog.0")
+    used = log.find_last_where(byte => byte != 0) else panic("the log has entries")
+
+    // The last line only marks the log as closed.
+    closing_line = log[..used].find_last('\n') else panic("the log has lines")
+    for at in 0..=used {
+      var flipped = copy log
+      flipped[at] ^= 0x10
+      for damaged in [flipped, copy log[..at]] {
+        write_file("db/catalog.0", damaged)
+        if at < closing_line {
+          expect_damaged_catalog()
+        } else {
+          expect run_command("db check") == printed("ok: 2 revisions of 1 path\n")
+        }
+      }
+    }
+
+    write_file("db/catalog.0", log)
+    expect run_command("db show hill") == printed("{header}{resurvey}")
+  })
+}
+
+test "a catalog that's gone isn't started again" with scenarios {
+  with_store(() => {
+    for suffix in each("0", "0 1", "0 1 end").words() { remove_file("db/catalog.{suffix}") }
+    expect_damaged_catalog()
+  })
+}
+
+test "an old copy of the catalog is refused" with scenarios {
+  with_store(() => {
+    backup =
+      ["0", "1", "end"].map(suffix => ("db/catalog.{suffix}", contents_of("db/catalog.{suffix}")))
+    for _ in 0..2 { expect run_command("db import hill hill.csv").exit_code == 0 }
+    for (file, contents) in backup { write_file(file, contents) }
+    expect_damaged_catalog()
   })
 }

@@ -16,6 +16,7 @@ pub type Command =
   | add(path: PathName, file: cli.FileOrDash)
   | show(path: PathName, Show)  // print a revision as CSV
   | list(path: PathName?)       // list the revisions of one path, or of all
+  | check                       // read every revision, and report any damage
 
 pub data Show {
   revision: Int?,         // which revision, if not the latest

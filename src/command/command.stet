@@ -29,12 +29,15 @@ NotFound is Shown {
   }
 }
 
+type CheckFailed { bad_count: Int, total: Size }
+
 pub fn run(folder: Path, command: Command) -> u8 {
   output = output_of(folder, command) catch failure {
     return match failure {
       NotFound(e) => report(:refused, "{e}")
       profile_csv.ParseError(e) => report(:refused, "{e}")
       StoreError(e) => report(status_of(e), "{e}")
+      CheckFailed(e) => report(:damaged, "{e.bad_count} of {e.total} revisions failed the check")
       io.Error(e) => report(:failed, "{e}")
     }
   }
@@ -53,7 +56,8 @@ fn report(status: Status, message: LogLine) -> u8 {
 fn status_of(e: StoreError) -> Status {
   match e {
     :no_store | :log_unavailable(_) | :log_refused(_) | :log_stuck => :failed
-    :damaged_log(_) | :lost_entries | :missing_samples(_) | :damaged_samples(_, _) => :damaged
+    :damaged_log(_) | :missing_log | :lost_entries => :damaged
+    :missing_samples(_) | :damaged_samples(_, _) => :damaged
     :unconfirmed => :unconfirmed
   }
 }
@@ -63,6 +67,7 @@ fn output_of(folder: Path, command: Command) -> Text {
     :add(path, file) => add(folder, path, file.path())
     :show(path, options) => show(storage.open(folder), path, options)
     :list(path) => list(storage.open(folder), path)
+    :check => check(storage.open(folder))
   }
 }
 
@@ -99,4 +104,24 @@ fn list(store: Store, path: PathName?) -> Text {
   }
 
   table.take_text()
+}
+
+// Opening the store has checked its catalog. This goes on past a bad revision, to name them all.
+fn check(store: Store) -> Text {
+  entries = store.catalog.entries()
+  var bad_count = 0
+  for entry in entries {
+    _ = store.load(entry) catch failure {
+      bad_count += 1
+      match failure {
+        StoreError(e) => Log.line("profiles: {e}")
+        io.Error(e) =>
+          Log.line("profiles: couldn't read revision {entry.revision} of {entry.path}: {e}")
+      }
+    }
+  }
+
+  if bad_count > 0 { fail CheckFailed { bad_count, total: entries.size } }
+  paths = store.catalog.revisions.size.with_noun("path", "paths")
+  "ok: {entries.size.with_noun("revision", "revisions")} of {paths}\n"
 }

@@ -15,6 +15,9 @@ internal fn has_log(folder: Path) -> Bool { log_files(folder).any(file => io.exi
 
 internal fn samples_folder(folder: Path) -> Path { "{folder}/revisions" }
 
+// The log is made before any samples are saved, so samples without a log mean that it was lost.
+internal fn has_samples(folder: Path) -> Bool { io.exists(samples_folder(folder)) }
+
 internal fn samples_path(folder: Path, file: Int) -> Path {
   "{samples_folder(folder)}/{file.zero_pad(6)}.samples"
 }

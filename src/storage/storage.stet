@@ -16,6 +16,7 @@ import ./layout
 pub type StoreError =
   | no_store
   | damaged_log(error.Error)
+  | missing_log
   | lost_entries
   | missing_samples(Entry)
   | damaged_samples(Entry, sample_file.Damage)
@@ -29,6 +30,7 @@ pub StoreError is Shown {
     match self {
       :no_store => "there's no store in that folder"
       :damaged_log(e) => "the catalog is damaged: {e}"
+      :missing_log => "the catalog is damaged: a file of its log is missing"
       :lost_entries => "the catalog is damaged: there are saved revisions that it doesn't list"
       :missing_samples(entry) => "{describe(entry)} is damaged: its file of samples is missing"
       :damaged_samples(entry, damage) => "{describe(entry)} is damaged: {damage.message}"
@@ -50,9 +52,6 @@ pub fn open(folder: Path) -> Store fails StoreError | io.Error {
     fail StoreError.no_store
   }
 
-  require_no_lost_log(folder)
-  if not layout.has_log(folder) { fail StoreError.no_store }
-
   // An import that was killed may have left an entry that isn't durable yet. If it were shown and
   // then lost in a power cut, its number would be given to other samples.
   for file in layout.log_files(folder) {
@@ -61,7 +60,8 @@ pub fn open(folder: Path) -> Store fails StoreError | io.Error {
 
   var catalog = Catalog.new()
   wal.read(folder, layout.log_name, record => replay(edit catalog, record)) catch e {
-    fail log_error(e)
+    if e.cause is not :missing { fail log_error(e) }
+    fail if layout.has_samples(folder) { StoreError.missing_log } else { StoreError.no_store }
   }
 
   require_no_lost_entries(folder, catalog)
@@ -84,7 +84,7 @@ pub fn add_revision(folder: Path, path: PathName, survey: Profile) -> Entry
 
   io.make_folders(folder)
   _lock = io.lock("{folder}/")
-  require_no_lost_log(folder)
+  if layout.has_samples(folder) and not layout.has_log(folder) { fail StoreError.missing_log }
 
   var catalog = Catalog.new()
   var log = wal.open_existing(
@@ -152,13 +152,6 @@ fn replay(edit catalog: Catalog, record: [u8]) -> Bool {
 
 fn log_error(e: error.Error) -> StoreError {
   if e.cause is :damaged { :damaged_log(e) } else { :log_unavailable(e) }
-}
-
-// The log is made before any samples are saved, so samples without a log mean that it was lost.
-fn require_no_lost_log(folder: Path) {
-  if not layout.has_log(folder) and io.exists(layout.samples_folder(folder)) {
-    fail StoreError.lost_entries
-  }
 }
 
 // An interrupted import leaves at most one file beyond those in the catalog. If there's a second,
