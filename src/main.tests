@@ -39,6 +39,25 @@ test "any revision can be shown raw or simplified" with scenarios {
   })
 }
 
+test "diff lists each sample that changed, and how far the ground rose there" with scenarios {
+  columns = "distance_cm,change,before_cm,after_cm,rise_cm\n"
+  changes = """
+    10,raised,30,35,5
+    15,added,,36,1
+    20,removed,40,,-6
+    30,lowered,30,28,-2
+    50,added,,-4,
+    """
+
+  with_store(() => {
+    expect run_command("db diff hill 1 2") == printed("{columns}{changes}\n")
+    expect run_command("db diff hill 2 1").stdout.starts_with("{columns}10,lowered,35,30,-5\n")
+    expect run_command("db diff hill 2 2") == printed(columns)
+    expect run_command("db diff hill 1 3")
+      == refusal(1, "there's no revision 3 of hill, whose latest is 2")
+  })
+}
+
 test "the list is sorted by path, and quotes a name that needs it" with scenarios {
   with_store(() => {
     expect run_command("db import a,b/../c -", input: "5,5")

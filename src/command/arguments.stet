@@ -14,9 +14,10 @@ pub data Arguments {
 pub type Command =
   // store a CSV file, or - for standard input, as the path's next revision
   | add(path: PathName, file: cli.FileOrDash)
-  | show(path: PathName, Show)  // print a revision as CSV
-  | list(path: PathName?)       // list the revisions of one path, or of all
-  | check                       // read every revision, and report any damage
+  | show(path: PathName, Show)                     // print a revision as CSV
+  | diff(path: PathName, before: Int, after: Int)  // list the changes between two revisions
+  | list(path: PathName?)                          // list the revisions of one path, or of all
+  | check                                          // read every revision, and report any damage
 
 pub data Show {
   revision: Int?,         // which revision, if not the latest

@@ -6,6 +6,7 @@ import io
 import simplify { simplify }
 import storage { Store, StoreError }
 import formats/catalog { Entry, PathName }
+import formats/changes_csv
 import formats/profile_csv
 import ./arguments { Command, Show }
 
@@ -66,6 +67,7 @@ fn output_of(folder: Path, command: Command) -> Text {
   match command {
     :add(path, file) => add(folder, path, file.path())
     :show(path, options) => show(storage.open(folder), path, options)
+    :diff(path, before, after) => diff(storage.open(folder), path, before, after)
     :list(path) => list(storage.open(folder), path)
     :check => check(storage.open(folder))
   }
@@ -81,6 +83,10 @@ fn show(store: Store, path: PathName, options: Show) -> Text {
   survey = store.load(find(store, path, options.revision))
   tolerance = options.tolerance else return profile_csv.render(survey)
   profile_csv.render(simplify(survey, tolerance))
+}
+
+fn diff(store: Store, path: PathName, before: Int, after: Int) -> Text {
+  changes_csv.render(store.load(find(store, path, before)), store.load(find(store, path, after)))
 }
 
 // With no revision, this finds the latest.

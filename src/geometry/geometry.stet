@@ -88,3 +88,15 @@ pub fn Profile.elevation_at(self, distance: Centimetres) -> Centimetres? {
   if end.distance == distance { return end.elevation }
   interpolate(try @points.get(next - 1), end, distance)
 }
+
+// The elevation of the point at exactly this distance, if there is one.
+pub fn Profile.sample_at(self, distance: Centimetres) -> Centimetres? {
+  claim every point in @points {
+    if point.distance == distance { result == point.elevation }
+  }
+
+  claim if result is some(elevation) { @points.has(Point { distance, elevation }) }
+
+  next = try @points.get(@points.partition_point(point => point.distance < distance))
+  if next.distance == distance { next.elevation } else { none }
+}
