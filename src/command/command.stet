@@ -56,7 +56,7 @@ fn report(status: Status, message: LogLine) -> u8 {
 
 fn status_of(e: StoreError) -> Status {
   match e {
-    :no_store | :log_unavailable(_) | :log_refused(_) | :log_stuck => :failed
+    :no_store | :bad_copy | :log_unavailable(_) | :log_refused(_) | :log_stuck => :failed
     :damaged_log(_) | :missing_log | :lost_entries => :damaged
     :missing_samples(_) | :damaged_samples(_, _) => :damaged
     :unconfirmed => :unconfirmed

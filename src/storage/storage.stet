@@ -20,6 +20,7 @@ pub type StoreError =
   | lost_entries
   | missing_samples(Entry)
   | damaged_samples(Entry, sample_file.Damage)
+  | bad_copy
   | log_unavailable(error.Error)
   | log_refused(system.FsError)
   | log_stuck
@@ -34,6 +35,7 @@ pub StoreError is Shown {
       :lost_entries => "the catalog is damaged: there are saved revisions that it doesn't list"
       :missing_samples(entry) => "{describe(entry)} is damaged: its file of samples is missing"
       :damaged_samples(entry, damage) => "{describe(entry)} is damaged: {damage.message}"
+      :bad_copy => "the samples didn't read back as they were written, so nothing was stored"
       :log_unavailable(e) => "couldn't open the catalog: {e}"
       :log_refused(reason) => "couldn't write the catalog, so nothing was stored: {reason}"
       :log_stuck => "couldn't sync the catalog, so nothing was stored"
@@ -127,9 +129,8 @@ fn write_revision(folder: Path, catalog: Catalog, path: PathName, survey: Profil
 }
 
 fn read_back(folder: Path, entry: Entry, survey: Profile) {
-  if load(folder, entry).points != survey.points {
-    fail StoreError.damaged_samples(entry, :malformed)
-  }
+  copied = load(folder, entry) catch StoreError(_) { fail StoreError.bad_copy }
+  if copied.points != survey.points { fail StoreError.bad_copy }
 }
 
 fn load(folder: Path, entry: Entry) -> Profile {

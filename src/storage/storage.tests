@@ -45,3 +45,11 @@ test "the file of an interrupted import is ignored, and then replaced" {
   _ = add_revision("db", "ridge", flat(2))
   expect stored("ridge", 2) == flat(2).points
 }
+
+test "a draft that doesn't read back isn't mistaken for a damaged revision" {
+  pending = draft.begin("db", Catalog.new(), "ridge", flat(1))
+  entry = pending.entry()
+  pending.abandon()
+  io.save("db/revisions/000001.samples", sample_file.encode(flat(each(1, 2))))
+  expect read_back("db", entry, flat(2)) fails StoreError.bad_copy
+}
