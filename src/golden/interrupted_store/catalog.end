@@ -1,0 +1,2 @@
+
+1614827184 59 2 1 15
