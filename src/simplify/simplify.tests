@@ -1,4 +1,5 @@
 import random
+import xxh
 
 // Surveys are drawn small, so that ties and lines that just touch a sample are common.
 type Gap = Int where 1 <= it <= 4
@@ -187,4 +188,80 @@ test "on rough ground, a route has within a tenth of the fewest vertices" {
   expect_envelope(vertices, samples, 8)
   fewest = model_fewest_vertices(samples, 8)
   expect fewest <= vertices.size <= fewest + fewest.ceil_div(10)
+}
+
+// Users keep what a revision simplified to, so the same samples and tolerance have to give the same
+// vertices in every version. The answers from here on are the first version's. If they change, it's
+// the code that needs mending, even if the new vertices are as good.
+test "a survey of 3,000 samples simplifies to the vertices that it always has" {
+  expect simplified(rough_ground(1, 3000, 20), 100) == points([
+    (0, 10),
+    (45, 110),
+    (196, -118),
+    (344, -645),
+    (491, -1585),
+    (971, -6043),
+    (1119, -7164),
+    (1500, -11131),
+    (1594, -12327),
+    (1754, -14478),
+    (1987, -17544),
+    (2245, -20537),
+    (2492, -23976),
+    (2708, -26505),
+    (2834, -28396),
+    (2885, -29265),
+    (2995, -30863),
+    (2999, -30925),
+  ])
+}
+
+// Samples at uneven distances, on ground with level stretches, which give ties, and with cliffs.
+fn terraced_ground(seed: u64, count: Size) -> List<Point> {
+  var rng = random.new(seed), samples = List<Point>(), distance = -50_000, elevation = 0, slope = 0
+  for _ in 0..count {
+    if rng.below(30) == 0 { slope = rng.below(5) - 2 }
+    if rng.below(200) == 0 { elevation += rng.below(1001) - 500 }
+    gap = 10 * (1 + rng.below(4))
+    distance += gap
+    elevation += slope * gap / 10
+    samples.push(Point { distance, elevation })
+  }
+
+  samples
+}
+
+type Ground = smooth | rough | terraced
+
+fn Ground.samples(self) -> List<Point> {
+  match self {
+    :smooth => rough_ground(2, 3000, 0)
+    :rough => rough_ground(3, 3000, 40)
+    :terraced => terraced_ground(4, 3000)
+  }
+}
+
+// The number of vertices, and a hash of them.
+fn fingerprint(ground: Ground, tolerance: Tolerance) -> (Size, Text) {
+  vertices = simplified(ground.samples(), tolerance)
+  lines = vertices.map(vertex => "{vertex.distance},{vertex.elevation}\n").join("")
+  (vertices.size, xxh.xxh64(lines).hex(16))
+}
+
+test fingerprint {
+  :smooth, 0      => (633, "474471a2742c443f")
+  :smooth, 3      => (128, "109fb8c869bbf238")
+  :smooth, 25     => (34, "5d3db11ae0c57a28")
+  :smooth, 100    => (14, "3e6a7ded9c2a2122")
+  :smooth, 1000   => (5, "b6a28aea2dc96fa6")
+  :rough, 0       => (2921, "f99ee32de43eb9fd")
+  :rough, 3       => (2515, "434ea05cc8eeae99")
+  :rough, 25      => (904, "46a65fd49fccbdd5")
+  :rough, 100     => (20, "4aa48db9a2d7a1b6")
+  :rough, 1000    => (4, "634e54ba0ce27fb0")
+  :terraced, 0    => (107, "7403e06118f600a6")
+  :terraced, 3    => (104, "22f30718e0ac6011")
+  :terraced, 25   => (77, "dccbf0b417431fb6")
+  :terraced, 100  => (44, "3d3b63e147c8e2d2")
+  :terraced, 1000 => (6, "7b2690358cafd22e")
 }
