@@ -1,8 +1,9 @@
 // These tests run the real main on a simulated machine.
+import io
 import sim
 import server/scenarios {
-  CommandResult, check_all_or_nothing, check_concurrent, power_loss, read_file_bytes, remove_file,
-  run_command, start_command, write_file,
+  CommandResult, check_all_or_nothing, check_concurrent, main_host, power_loss, read_file_bytes,
+  remove_file, run_command, start_command, write_file,
 }
 
 const header = "distance_cm,elevation_cm\n"
@@ -250,13 +251,69 @@ test "a catalog that's gone isn't started again" with scenarios {
   })
 }
 
+// Imports this many more revisions, and then puts back the catalog as it was before them.
+fn restore_catalog_after(import_count: Size) {
+  backup =
+    ["0", "1", "end"].map(suffix => ("db/catalog.{suffix}", contents_of("db/catalog.{suffix}")))
+  for _ in 0..import_count { expect run_command("db import hill hill.csv").exit_code == 0 }
+  for (file, contents) in backup { write_file(file, contents) }
+}
+
 test "an old copy of the catalog is refused" with scenarios {
   with_store(() => {
-    backup =
-      ["0", "1", "end"].map(suffix => ("db/catalog.{suffix}", contents_of("db/catalog.{suffix}")))
-    for _ in 0..2 { expect run_command("db import hill hill.csv").exit_code == 0 }
-    for (file, contents) in backup { write_file(file, contents) }
+    restore_catalog_after(2)
     expect_damaged_catalog()
+  })
+}
+
+test "an old catalog is refused while any file is left that an interrupted import can't explain"
+    with scenarios {
+  with_store(() => {
+    restore_catalog_after(4)
+    var left = Map<Int, List<u8>>()
+    for number in 3..=6 {
+      file = "db/revisions/00000{number}.samples"
+      if each(true, false) { left[number] = contents_of(file) } else { remove_file(file) }
+    }
+
+    if left.any((number, _) => number > 3) {
+      expect_damaged_catalog()
+      for number, contents in left {
+        expect contents_of("db/revisions/00000{number}.samples") == contents
+      }
+    } else {
+      expect run_command("db check") == printed("ok: 2 revisions of 1 path\n")
+      expect run_command("db import hill -", input: "7,7")
+        == printed("stored revision 3 of hill: 1 sample\n")
+      expect run_command("db show hill") == printed("{header}7,7\n")
+    }
+  })
+}
+
+test "a file number with more than six digits is still found" with scenarios {
+  with_store(() => {
+    write_file("db/revisions/1000000.samples", "")
+    expect_damaged_catalog()
+  })
+}
+
+test "other files among the samples aren't taken for revisions" with scenarios {
+  with_store(() => {
+    for name in [".DS_Store", "000009", "000009.samples.bak", "9.samples", "+00009.samples"] {
+      write_file("db/revisions/{name}", "")
+    }
+
+    expect run_command("db import hill hill.csv").exit_code == 0
+    expect run_command("db check") == printed("ok: 3 revisions of 1 path\n")
+  })
+}
+
+test "without its folder of samples, a store still lists its revisions" with scenarios {
+  with_store(() => {
+    main_host().run_function(() => io.remove_tree("db/revisions"))
+    expect run_command("db list") == printed("path,revision,samples\nhill,1,5\nhill,2,6\n")
+    expect run_command("db show hill")
+      == refusal(3, "revision 2 of hill is damaged: its file of samples is missing")
   })
 }
 

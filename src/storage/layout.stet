@@ -18,6 +18,29 @@ internal fn samples_folder(folder: Path) -> Path { "{folder}/revisions" }
 // The log is made before any samples are saved, so samples without a log mean that it was lost.
 internal fn has_samples(folder: Path) -> Bool { io.exists(samples_folder(folder)) }
 
-internal fn samples_path(folder: Path, file: Int) -> Path {
-  "{samples_folder(folder)}/{file.zero_pad(6)}.samples"
+internal fn samples_path(folder: Path, file: Size) -> Path {
+  "{samples_folder(folder)}/{samples_name(file)}"
+}
+
+internal fn samples_name(file: Size) -> Text { "{file.zero_pad(6)}.samples" }
+
+// Returns none if the store gives no file this name.
+fn file_named(name: Str) -> Size? {
+  claim every file: Size { (result == file) == (name == samples_name(file)) }
+
+  digits = try name.strip_suffix(".samples")
+  file = try Size.of(try digits.parse_digits(10))
+  if name == samples_name(file) { file } else { none }
+}
+
+// The numbers of the files of samples that are on disk, whether or not the catalog lists them.
+internal fn saved_files(folder: Path) -> List<Size> {
+  names = io.list_names(samples_folder(folder)) catch io.Error {
+    reason: :missing | :not_folder,
+    ..,
+  } {
+    return []
+  }
+
+  names.filter_map(name => file_named(name))
 }

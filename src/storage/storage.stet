@@ -155,8 +155,17 @@ fn log_error(e: error.Error) -> StoreError {
   if e.cause is :damaged { :damaged_log(e) } else { :log_unavailable(e) }
 }
 
-// An interrupted import leaves at most one file beyond those in the catalog. If there's a second,
-// the catalog is out of date, as after a partial restore, and an import would overwrite revisions.
+// An interrupted import leaves at most the next file. If there's any later one, the catalog is out
+// of date, as after a partial restore, and imports would overwrite revisions.
 fn require_no_lost_entries(folder: Path, catalog: Catalog) {
-  if io.exists(layout.samples_path(folder, catalog.file_count + 2)) { fail StoreError.lost_entries }
+  claim io.list_names(layout.samples_folder(folder)) called
+  claim every io.list_names(_) returned names {
+    succeeds == every file: Size {
+      if names.has(layout.samples_name(file)) { file <= catalog.file_count + 1 }
+    }
+  }
+
+  if layout.saved_files(folder).any(file => file > catalog.file_count + 1) {
+    fail StoreError.lost_entries
+  }
 }
