@@ -55,12 +55,17 @@ pub spec fn is_needed(
 }
 
 // Returns a profile with few vertices that's never below the survey, nor above it by more than the
-// tolerance. Each vertex is at a surveyed distance.
+// tolerance.
 pub fn simplify(survey: Profile, tolerance: Tolerance) -> Profile {
   claim never panics
+  claim terminates
   claim result.first() == survey.first() and result.last() == survey.last()
   claim every sample in survey.points {
     result.elevation_at(sample.distance) is some(elevation) and clears(elevation, sample, tolerance)
+  }
+
+  claim every vertex in result.points {
+    any sample in survey.points { sample.distance == vertex.distance }
   }
 
   claim every i in 1..result.points.size - 1 {

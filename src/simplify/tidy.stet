@@ -27,6 +27,7 @@ fn lowered(
   proved require reaches(vertex, after, samples, tolerance)
 
   claim reaches(before, result, samples, tolerance) and reaches(result, after, samples, tolerance)
+  claim result.index == vertex.index and result.point.elevation <= vertex.point.elevation
   claim not can_pass_through(
     before.point,
     result.point.distance,
@@ -40,6 +41,7 @@ fn lowered(
   var too_low = samples[vertex.index].elevation - 1, lowest = vertex
   while lowest.point.elevation - too_low > 1 {
     invariant lowest.index == vertex.index and too_low < lowest.point.elevation
+    invariant lowest.point.elevation <= vertex.point.elevation
     invariant too_low >= samples[vertex.index].elevation - 1
     invariant reaches(before, lowest, samples, tolerance)
       and reaches(lowest, after, samples, tolerance)
@@ -73,6 +75,7 @@ fn moved_to_corner(
   proved require reaches(vertex, after, samples, tolerance)
 
   claim reaches(before, result, samples, tolerance) and reaches(result, after, samples, tolerance)
+  claim result == vertex or result.raise(samples) < vertex.raise(samples)
 
   if vertex.raise(samples) == 0 { return vertex }
   offset = samples[before.index + 1..after.index].find_max_by(sample => {
@@ -88,6 +91,23 @@ fn moved_to_corner(
   }
 }
 
+// Tidying always makes this smaller, as it counts both the vertices and how far they're raised.
+spec fn bulk(route: [Vertex], samples: [Point]) -> Int {
+  claim result >= 0
+
+  route.sum(vertex => bulk_of(vertex, samples))
+}
+
+spec fn bulk_of(vertex: Vertex, samples: [Point]) -> Int {
+  claim result >= 1
+
+  if vertex.index < samples.size {
+    1 + (vertex.point.elevation - samples[vertex.index].elevation).abs()
+  } else {
+    1
+  }
+}
+
 // Goes along the route once, and leaves out or lowers each vertex if it can.
 fn tidied_once(route: [Vertex], samples: [Point], tolerance: Tolerance) -> List<Vertex> {
   proved require is_in_order(samples), is_route(route, samples, tolerance)
@@ -95,6 +115,7 @@ fn tidied_once(route: [Vertex], samples: [Point], tolerance: Tolerance) -> List<
   claim is_route(result, samples, tolerance)
   claim result.size <= route.size
   claim if result == route { is_tidy(route, samples, tolerance) }
+  claim result == route or bulk(result, samples) < bulk(route, samples)
 
   if route.size == 1 { return copy route }
 
@@ -103,6 +124,7 @@ fn tidied_once(route: [Vertex], samples: [Point], tolerance: Tolerance) -> List<
     invariant 1 <= kept.size <= i and kept[0] == route[0]
     invariant every k in 1..kept.size { reaches(kept[k - 1], kept[k], samples, tolerance) }
     invariant reaches(kept[kept.size - 1], route[i], samples, tolerance)
+    invariant kept == route[..i] or bulk(kept, samples) < bulk(route[..i], samples)
     invariant if kept.size == i {
       every k in 1..i {
         is_needed(kept[k - 1].point, kept[k].point, route[k + 1].point, samples, tolerance)
@@ -126,15 +148,16 @@ spec fn is_tidy(route: [Vertex], samples: [Point], tolerance: Int) -> Bool {
   }
 }
 
-// Lowering one vertex can make its neighbour spare, so this repeats until nothing changes. Each
-// change leaves fewer vertices or less total raise, so it ends.
+// Lowering one vertex can make its neighbour spare, so this repeats until nothing changes.
 fn tidied(take route: List<Vertex>, samples: [Point], tolerance: Tolerance) -> List<Vertex> {
   proved require is_in_order(samples), is_route(route, samples, tolerance)
 
   claim is_route(result, samples, tolerance) and is_tidy(result, samples, tolerance)
+  claim terminates
 
   loop {
     invariant is_route(route, samples, tolerance)
+    decreases bulk(route, samples)
 
     next = tidied_once(route, samples, tolerance)
     if next == route { return route }
