@@ -58,7 +58,18 @@ fn parse_number(field: [u8]) -> Centimetres {
   Centimetres.of(text.to_int() else fail Problem.too_large) else fail Problem.too_large
 }
 
+// The text that stands for these points: the header, and then a line for each.
+pub spec fn spelling(points: [Point]) -> [u8] {
+  "distance_cm,elevation_cm\n".bytes + points.flat_map(point => line_for(point))
+}
+
+spec fn line_for(point: Point) -> [u8] {
+  signed_decimal(point.distance) + [','] + signed_decimal(point.elevation) + ['\n']
+}
+
 pub fn render(profile: Profile) -> Text {
+  claim result.bytes == spelling(profile.points)
+
   var output = "{header}\n"
   for point in profile.points { output.add("{point.distance},{point.elevation}\n") }
   output
