@@ -6,6 +6,16 @@ import command
 import command/arguments { Arguments }
 
 fn main() -> u8 {
+  claim before command.run(folder, asked) {
+    any cli.read<Arguments>(_, _, _, _, _) returned given {
+      folder == given.store.path() and asked == given.command
+    }
+  }
+
+  claim command.run called or cli.read failed _
+  claim every command.run returned exit_code { result == exit_code }
+  claim never uses Stdout except [command.run, cli.read, cli.report]
+
   given = cli.read<Arguments>("profiles") catch e { return cli.report(e) }
   command.run(given.store.path(), given.command)
 }

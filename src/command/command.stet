@@ -2,12 +2,14 @@
 pub module
 
 import csv
+import geometry { Profile }
 import io
 import simplify { simplify }
 import storage { Store, StoreError }
 import formats/catalog { Entry, PathName }
 import formats/changes_csv
 import formats/profile_csv
+import geometry/changes
 import ./arguments { Command, Show }
 
 table Status  | exit_code: u8 {
@@ -32,7 +34,55 @@ NotFound is Shown {
 
 type CheckFailed { bad_count: Int, total: Size }
 
+// Whether `survey` was loaded as this revision of the path, or as its latest if there's no number.
+spec fn was_loaded(survey: Profile, store: Store, path: PathName, revision: Int?) -> Bool {
+  any Store.load(source, entry) returned loaded {
+    identical(source, store)
+      and store.catalog.find(path, revision else store.catalog.revision_count(path)) == entry
+      and loaded.points == survey.points
+  }
+}
+
+// Whether `output` is the revision that `show` was asked for, raw or at the tolerance that was
+// given.
+spec fn is_shown(output: [u8], store: Store, path: PathName, options: Show) -> Bool {
+  any Store.load returned survey {
+    was_loaded(survey, store, path, options.revision) and match options.tolerance {
+      none => output == profile_csv.spelling(survey.points)
+      some(tolerance) => output == profile_csv.spelling(simplify(survey, tolerance).points)
+    }
+  }
+}
+
+// Whether `output` lists the changes from the first of these revisions to the second.
+spec fn is_diff(output: [u8], store: Store, path: PathName, first: Int, second: Int) -> Bool {
+  any Store.load returned before {
+    was_loaded(before, store, path, first)
+      and any Store.load returned after {
+        was_loaded(after, store, path, second)
+          and output == changes_csv.spelling(changes.between(before, after), before, after)
+      }
+  }
+}
+
 pub fn run(folder: Path, command: Command) -> u8 {
+  claim if result == 0 and command is :show(path, options) {
+    any storage.open(opened) returned store {
+      opened == folder and io.printed() is some(output) and is_shown(output, store, path, options)
+    }
+  }
+
+  claim if result == 0 and command is :diff(path, first, second) {
+    any storage.open(opened) returned store {
+      opened == folder
+        and io.printed() is some(output)
+        and is_diff(output, store, path, first, second)
+    }
+  }
+
+  // A command that's refused, or finds damage, prints nothing that could be taken for an answer.
+  claim result == 0 or result == Status.output_lost.exit_code or io.printed() == "".bytes
+
   output = output_of(folder, command) catch failure {
     return match failure {
       NotFound(e) => report(:refused, "{e}")
@@ -80,17 +130,28 @@ fn add(folder: Path, path: PathName, file: Path?) -> Text {
 }
 
 fn show(store: Store, path: PathName, options: Show) -> Text {
+  claim if succeeds { is_shown(result.bytes, store, path, options) }
+  claim fails == (find failed _ or Store.load failed _)
+
   survey = store.load(find(store, path, options.revision))
   tolerance = options.tolerance else return profile_csv.render(survey)
   profile_csv.render(simplify(survey, tolerance))
 }
 
 fn diff(store: Store, path: PathName, before: Int, after: Int) -> Text {
+  claim if succeeds { is_diff(result.bytes, store, path, before, after) }
+  claim fails == (find failed _ or Store.load failed _)
+
   changes_csv.render(store.load(find(store, path, before)), store.load(find(store, path, after)))
 }
 
 // With no revision, this finds the latest.
 fn find(store: Store, path: PathName, revision: Int?) -> Entry {
+  claim match store.catalog.find(path, revision else store.catalog.revision_count(path)) {
+    some(entry) => succeeds and result == entry
+    none => fails NotFound
+  }
+
   latest = store.catalog.revision_count(path)
   if latest == 0 { fail NotFound.path(path) }
   wanted = revision else latest

@@ -50,6 +50,8 @@ fn describe(entry: Entry) -> LogLine { "revision {entry.revision} of {entry.path
 pub type Store { folder: Path, pub readonly catalog: Catalog }
 
 pub fn open(folder: Path) -> Store fails StoreError | io.Error {
+  claim if succeeds { result.folder == folder }
+
   _lock = io.lock("{folder}/", shared: true) catch io.Error { reason: :missing, .. } {
     fail StoreError.no_store
   }
@@ -71,6 +73,8 @@ pub fn open(folder: Path) -> Store fails StoreError | io.Error {
 }
 
 pub fn Store.load(self, entry: Entry) -> Profile fails StoreError | io.Error {
+  claim if succeeds { was_read(result, @folder, entry) }
+
   load(@folder, entry)
 }
 
@@ -133,12 +137,18 @@ fn read_back(folder: Path, entry: Entry, survey: Profile) {
   if copied.points != survey.points { fail StoreError.bad_copy }
 }
 
-fn load(folder: Path, entry: Entry) -> Profile {
-  claim if succeeds {
-    any sample_file.verify(_, checked) returned profile {
-      checked == entry and profile.points == result.points
-    }
+// Whether these samples came from the entry's own file, and were verified against the entry.
+spec fn was_read(survey: Profile, folder: Path, entry: Entry) -> Bool {
+  any io.read(file, _) returned saved {
+    file == layout.samples_path(folder, entry.file)
+      and any sample_file.verify(given, checked) returned profile {
+        given == saved and checked == entry and profile.points == survey.points
+      }
   }
+}
+
+fn load(folder: Path, entry: Entry) -> Profile {
+  claim if succeeds { was_read(result, folder, entry) }
 
   saved = io.read(layout.samples_path(folder, entry.file)) catch io.Error { reason: :missing, .. } {
     fail StoreError.missing_samples(entry)
