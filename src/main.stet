@@ -3,7 +3,12 @@ must only panic explicitly
 
 import cli
 import command
+import io
+import storage
 import command/arguments { Arguments }
+
+// Only an import changes a file, and its own claims say which.
+claim never uses files except [files.read, io.lock, io.sync, storage.add_revision]
 
 fn main() -> u8 {
   claim before command.run(folder, asked) {

@@ -94,6 +94,19 @@ test "a survey that can't be read stores nothing" with scenarios {
   })
 }
 
+test "no command but import changes the disk" with scenarios {
+  with_store(() => {
+    before = main_host().edit_disk(disk => (disk.files, disk.folders))
+    for store in ["db", "other", "hill.csv"] {
+      for query in ["list", "show hill", "show hill -t 5", "show dale", "diff hill 1 2", "check"] {
+        _ = run_command("{store} {query}")
+      }
+    }
+
+    expect main_host().edit_disk(disk => (disk.files, disk.folders)) == before
+  })
+}
+
 type Name = ridge | valley
 type Elevations = List<i16> where it.size > 0
 type Imports = List<(Name, Elevations)> where it.size <= 5

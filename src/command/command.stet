@@ -80,6 +80,18 @@ pub fn run(folder: Path, command: Command) -> u8 {
     }
   }
 
+  // Only `import` adds a revision, and it adds the survey that it parsed to the path that was
+  // given.
+  claim before storage.add_revision(into, name, survey) {
+    command is :add(path, _)
+      and into == folder
+      and name == path
+      and any profile_csv.parse returned parsed { parsed.points == survey.points }
+  }
+
+  claim storage.add_revision.calls.size <= 1
+  claim if result == 0 and command is :add(_, _) { storage.add_revision returned _ }
+
   // A command that's refused, or finds damage, prints nothing that could be taken for an answer.
   claim result == 0 or result == Status.output_lost.exit_code or io.printed() == "".bytes
 

@@ -49,8 +49,25 @@ fn describe(entry: Entry) -> LogLine { "revision {entry.revision} of {entry.path
 // A store as it was when it was opened. Its revisions never change, so it needs no lock.
 pub type Store { folder: Path, pub readonly catalog: Catalog }
 
+// Whether the catalog has each entry that was replayed from the log.
+spec fn has_whole_log(catalog: Catalog) -> Bool {
+  every replay(_, record) returned accepted {
+    if accepted {
+      Entry.decode(record) is some(entry) and catalog.find(entry.path, entry.revision) == entry
+    }
+  }
+}
+
+// Whether the catalog has the whole log, and the folder was found to have no revisions beyond it.
+spec fn is_current(catalog: Catalog, folder: Path) -> Bool {
+  has_whole_log(catalog) and any require_no_lost_entries(listed, checked) returned _ {
+    listed == folder and identical(checked, catalog)
+  }
+}
+
 pub fn open(folder: Path) -> Store fails StoreError | io.Error {
-  claim if succeeds { result.folder == folder }
+  claim if succeeds { result.folder == folder and wal.read(folder) returned _ }
+  claim if succeeds { is_current(result.catalog, folder) }
 
   _lock = io.lock("{folder}/", shared: true) catch io.Error { reason: :missing, .. } {
     fail StoreError.no_store
@@ -62,14 +79,22 @@ pub fn open(folder: Path) -> Store fails StoreError | io.Error {
     io.sync(file) catch io.Error { reason: :read_only | :unsupported, .. } {}
   }
 
+  catalog = read_catalog(folder)
+  require_no_lost_entries(folder, catalog)
+  Store { folder, catalog }
+}
+
+fn read_catalog(folder: Path) -> Catalog {
+  claim if succeeds { wal.read(folder) returned _ }
+  claim if succeeds { has_whole_log(result) }
+
   var catalog = Catalog.new()
   wal.read(folder, layout.log_name, record => replay(edit catalog, record)) catch e {
     if e.cause is not :missing { fail log_error(e) }
     fail if layout.has_samples(folder) { StoreError.missing_log } else { StoreError.no_store }
   }
 
-  require_no_lost_entries(folder, catalog)
-  Store { folder, catalog }
+  catalog
 }
 
 pub fn Store.load(self, entry: Entry) -> Profile fails StoreError | io.Error {
@@ -87,6 +112,24 @@ pub fn add_revision(folder: Path, path: PathName, survey: Profile) -> Entry
       Entry.decode(record) == result and wal.wait_synced(position) returned true
     }
   }
+
+  // All that it changes, apart from the log, is left to `write_revision`.
+  claim before write_revision(into, catalog, name, samples) {
+    into == folder
+      and name == path
+      and samples.points == survey.points
+      and wal.open_existing(folder) returned _
+      and is_current(catalog, folder)
+  }
+
+  claim never uses files except [
+    files.read,
+    io.make_folders,
+    io.lock,
+    wal.open_existing,
+    wal.run_writer,
+    write_revision,
+  ]
 
   io.make_folders(folder)
   _lock = io.lock("{folder}/")
@@ -115,10 +158,34 @@ pub fn add_revision(folder: Path, path: PathName, survey: Profile) -> Entry
 }
 
 fn write_revision(folder: Path, catalog: Catalog, path: PathName, survey: Profile) -> Entry {
-  // An entry is only logged once its samples are durable, and have read back as the survey.
-  claim before wal.write(_) {
-    io.save returned _ and any load(_, _) returned copied { copied.points == survey.points }
+  // An entry is only logged once its own file is durable, and has read back as the survey.
+  claim before wal.write(record) {
+    Entry.decode(record) is some(entry)
+      and entry.path == path
+      and catalog.is_next(entry)
+      and io.save(layout.samples_path(folder, entry.file), _, true) returned _
+      and any load(source, loaded) returned copied {
+        source == folder and loaded == entry and copied.points == survey.points
+      }
   }
+
+  claim wal.write.calls.size <= 1
+
+  // It only saves or removes the next file of samples, which none of the catalog's entries has.
+  claim never uses files except [
+    files.read,
+    io.make_folders,
+    io.save,
+    io.remove,
+    wal.write,
+    wal.wait_synced,
+  ]
+  claim before io.save(file, _, _) { file == layout.samples_path(folder, catalog.file_count + 1) }
+  claim before io.remove(file, _) { file == layout.samples_path(folder, catalog.file_count + 1) }
+
+  // Once the log has taken the entry it may survive, so its file is left alone.
+  claim before io.save(_, _, _) { wal.write never called }
+  claim before io.remove(_, _) { not wal.write returned _ }
 
   // The next file is only known to be free once the log's recovery from any crash is durable.
   if not wal.wait_synced(wal.last_seq()) { fail StoreError.log_stuck }
@@ -158,6 +225,17 @@ fn load(folder: Path, entry: Entry) -> Profile {
 }
 
 fn replay(edit catalog: Catalog, record: [u8]) -> Bool {
+  claim result == (Entry.decode(record) is some(entry) and (old catalog).is_next(entry))
+  claim if result {
+    Entry.decode(record) is some(entry) and catalog.find(entry.path, entry.revision) == entry
+  }
+
+  claim every path: Text {
+    every revision: Int {
+      if (old catalog).find(path, revision) is some(entry) { catalog.find(path, revision) == entry }
+    }
+  }
+
   Entry.decode(record) is some(entry) and catalog.add(entry)
 }
 
