@@ -80,6 +80,13 @@ pub fn run(folder: Path, command: Command) -> u8 {
     }
   }
 
+  // `check` only passes a store if every revision of it was loaded.
+  claim if result == 0 and command is :check {
+    Store.load never failed and any storage.open(opened) returned store {
+      opened == folder and every entry in store.catalog.entries() { Store.load(_, entry) called }
+    }
+  }
+
   // Only `import` adds a revision, and it adds the survey that it parsed to the path that was
   // given.
   claim before storage.add_revision(into, name, survey) {
@@ -187,6 +194,9 @@ fn list(store: Store, path: PathName?) -> Text {
 
 // Opening the store has checked its catalog. This goes on past a bad revision, to name them all.
 fn check(store: Store) -> Text {
+  claim fails == Store.load failed _
+  claim every entry in store.catalog.entries() { Store.load(_, entry) called }
+
   entries = store.catalog.entries()
   var bad_count = 0
   for entry in entries {

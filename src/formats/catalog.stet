@@ -51,6 +51,14 @@ pub fn Catalog.find(self, path: Str, revision: Int) -> Entry? {
 
 // Every revision, sorted by path and then by number.
 pub fn Catalog.entries(self) -> List<Entry> {
+  claim every path: Text {
+    every revision: Int {
+      if @find(path, revision) is some(entry) { result.has(entry) }
+    }
+  }
+
+  claim every entry in result { @find(entry.path, entry.revision) == entry }
+
   @revisions.keys().sorted().flat_map(path => copy @revisions[path])
 }
 
