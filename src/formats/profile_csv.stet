@@ -22,9 +22,40 @@ pub ParseError is Shown {
   }
 }
 
+spec fn lines_of(input: [u8]) -> [[u8]] { (input.strip_prefix("\u{feff}") else input).parts('\n') }
+
+spec fn samples_in(lines: [[u8]]) -> [Point] { lines.filter_map(line => sample_in(line.trim())) }
+
+spec fn is_accepted(line: [u8]) -> Bool {
+  line.size == 0 or is_header(line) or sample_in(line) is not none
+}
+
+// The sample that a line stands for: a distance before its comma, and an elevation after it.
+spec fn sample_in(line: [u8]) -> Point? {
+  (first, some(second)) = line.cut(',') else return none
+  Point { distance: try number_in(first), elevation: try number_in(second) }
+}
+
+spec fn number_in(field: [u8]) -> Centimetres? {
+  number = try parsed_int(field.trim())
+  if -999_999_999_999_999_999 <= number <= 999_999_999_999_999_999 { number } else { none }
+}
+
 pub fn parse(input: [u8]) -> Profile fails ParseError {
+  claim if succeeds { result.points == samples_in(lines_of(input)) }
+
+  // No line is passed over unless it's blank or the header.
+  claim if succeeds {
+    every line in lines_of(input) { is_accepted(line.trim()) }
+  }
+
   var profile: Profile? = none, line_number = 0
   for raw_line in (input.strip_prefix("\u{feff}") else input).split('\n') {
+    invariant points_of(profile) + samples_in(_rest.remaining()) == samples_in(lines_of(input))
+    invariant line_number + _rest.remaining().size == lines_of(input).size and 0 <= line_number
+    invariant _rest.remaining() == lines_of(input)[line_number..]
+    invariant every done in lines_of(input)[..line_number] { is_accepted(done.trim()) }
+
     line_number += 1
     line = raw_line.trim()
     if line.is_empty() or (profile is none and is_header(line)) { continue }
@@ -35,13 +66,25 @@ pub fn parse(input: [u8]) -> Profile fails ParseError {
   profile else fail ParseError.no_samples
 }
 
+spec fn points_of(profile: Profile?) -> [Point] {
+  if profile is some(so_far) { so_far.points } else { [] }
+}
+
 // Any other heading is refused, since it may mean other units, or columns in another order.
 fn is_header(line: [u8]) -> Bool {
-  names = line.split(',').map(name => name.trim().lower_ascii()).join(",")
-  names == header.bytes or names == "distance,elevation".bytes
+  claim if result { sample_in(line) is none }
+
+  (first, some(second)) = line.cut(',') else return false
+  (distance, elevation) = (first.trim(), second.trim())
+  (distance.equals_no_case_ascii("distance_cm") and elevation.equals_no_case_ascii("elevation_cm"))
+    or (distance.equals_no_case_ascii("distance") and elevation.equals_no_case_ascii("elevation"))
 }
 
 fn add_sample(edit profile: Profile?, line: [u8]) {
+  claim if succeeds {
+    sample_in(line) is some(sample) and points_of(profile) == points_of(old profile) + [sample]
+  }
+
   (distance, some(elevation)) = line.cut(',') else fail Problem.not_a_sample
   sample = Point { distance: parse_number(distance), elevation: parse_number(elevation) }
   if edit profile is some(so_far) {
@@ -52,6 +95,8 @@ fn add_sample(edit profile: Profile?, line: [u8]) {
 }
 
 fn parse_number(field: [u8]) -> Centimetres {
+  claim if number_in(field) is some(number) { succeeds and result == number } else { fails }
+
   text = field.trim()
   digits = text.strip_prefix("-") else text.strip_prefix("+") else text
   if digits.is_empty() or not digits.all(byte => byte.is_digit()) { fail Problem.not_a_sample }

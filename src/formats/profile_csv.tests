@@ -17,7 +17,14 @@ test "a line that isn't two whole numbers is refused" {
 }
 
 test "a heading for other columns or units is refused" {
-  heading = each("elevation,distance", "distance_m,elevation_m")
+  heading = each(
+    "elevation,distance",
+    "distance_m,elevation_m",
+    "distance_cm,elevation",
+    "distance,elevation_cm",
+    "distance",
+    "distance,elevation,note",
+  )
   expect parse("{heading}\n0,0") fails ParseError.bad_line(1, :not_a_sample)
 }
 
