@@ -69,6 +69,17 @@ test "the list is sorted by path, and quotes a name that needs it" with scenario
   })
 }
 
+test "names are compared exactly, and the same samples make another revision" with scenarios {
+  with_store(() => {
+    expect run_command("db import Hill hill.csv")
+      == printed("stored revision 1 of Hill: 5 samples\n")
+    expect run_command("db import Hill hill.csv")
+      == printed("stored revision 2 of Hill: 5 samples\n")
+    expect run_command("db show hill") == printed("{header}{resurvey}")
+    expect run_command("db show HILL") == refusal(1, "there's no path called HILL")
+  })
+}
+
 test "asking for what isn't there is refused" with scenarios {
   with_store(() => {
     expect run_command("db show dale") == refusal(1, "there's no path called dale")

@@ -36,7 +36,12 @@ for delay in $(seq -w 1 30); do
   "$PROGRAM" db check
 done
 
+# Only its owner can read the catalog, whatever the umask allows.
+(umask 0 && "$PROGRAM" private import ridge 1.csv)
+[ "$(ls -l private/catalog.* | cut -c 1-10 | uniq)" = "-rw-------" ]
+
 expect_exit 1 "$PROGRAM" db show nowhere
+expect_exit 2 "$PROGRAM" db import " " 1.csv
 expect_exit 2 "$PROGRAM" db import ridge missing.csv
 if [ -c /dev/full ]; then expect_exit 5 "$PROGRAM" db list > /dev/full; fi
 echo damage >> db/revisions/000003.samples
