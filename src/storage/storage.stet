@@ -113,7 +113,9 @@ pub fn add_revision(folder: Path, path: PathName, survey: Profile) -> Entry
     }
   }
 
-  // All that it changes, apart from the log, is left to `write_revision`.
+  // All that it changes, apart from the log, is left to one call of `write_revision`.
+  claim write_revision.calls.size <= 1
+  claim never uses wal.write except [write_revision]
   claim before write_revision(into, catalog, name, samples) {
     into == folder
       and name == path
