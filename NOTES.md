@@ -9,18 +9,18 @@
 2. Nor is it ever above the ground by more than the tolerance.
 3. A simplified profile keeps the first and last samples exactly.
 4. A simplified profile has no vertex that it could do without, and none is raised without need.
-5. A revision reads back as the samples that I imported. If its files are damaged, I get an error and never other samples.
+5. A revision reads back as the samples that I imported, in later versions of the program too. If its files are damaged, I get an error and never other samples.
 6. Adding a revision never changes what an earlier one returns.
 7. A revision that I've been told of, or have seen, survives a crash or a power cut. An import that's interrupted leaves a whole revision or none.
 
 ## Other rules
-- A number has at most 18 digits. Distances and elevations may be negative, and a tolerance may be 0.
+- A number has at most 18 digits, not counting leading zeros. Distances and elevations may be negative, and a tolerance may be 0.
 - A survey needs at least one sample. One whose distances repeat or go back is refused, and not sorted.
 - A survey may begin with the header `distance_cm,elevation_cm` or `distance,elevation`, in any case. Any other header is refused, since it may mean other units. Blank lines and spaces around a number are ignored, and quotes aren't accepted.
 - A path's name is any text that isn't blank and has no control characters. Names are compared exactly, so `Ridge` and `ridge` are two paths.
 - Every import makes a new revision, even if its samples are the same as the last one's. Nothing removes a revision.
 - The first import creates the store. No other command creates or changes anything.
-- A simplified profile's vertices are at surveyed distances. The same samples and tolerance always give the same vertices.
+- A simplified profile's vertices are at surveyed distances. The same samples and tolerance always give the same vertices, in later versions of the program too.
 - A damaged file of samples affects only its own revision. A damaged catalog stops every command, until the folder is restored from a backup.
 - A catalog that was put back from a copy is refused if revisions/ has any file of samples beyond the one that the next import would write. That one alone looks like an interrupted import, and the next import replaces it. Files with other names are ignored.
 - Only the user who created a store can read its catalog, unless they change the files' permissions.
