@@ -275,6 +275,15 @@ test "a catalog that's gone isn't started again" with scenarios {
   })
 }
 
+test "an import doesn't start a catalog again over a store's only revision" with scenarios {
+  with_tool(() => {
+    expect run_command("db import hill hill.csv").exit_code == 0
+    write_file("db/catalog.0", "")
+    remove_file("db/catalog.1")
+    expect_damaged_catalog()
+  })
+}
+
 // Imports this many more revisions, and then puts back the catalog as it was before them.
 fn restore_catalog_after(import_count: Size) {
   backup =
