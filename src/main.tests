@@ -414,3 +414,62 @@ test "a store that the first version left in the middle of an import recovers" w
     expect_surveys([("hill -r 1", hill), ("hill -r 2", resurvey), ("hill -r 3", "7,7\n")])
   })
 }
+
+// What may happen to one file of the catalog. `rolled_back` undoes what the last import did to it.
+type Fate = kept | removed | emptied | zeroed | rolled_back
+
+fn files_on_disk() -> Map<Text, List<u8>> { main_host().edit_disk(disk => disk.files) }
+
+// Makes a store, and does something to each file of its catalog, in every combination. The store is
+// a new one with its first revision, or an older one whose log is in its first or its second file.
+fn with_catalog_damage(scene: fn()) {
+  with_tool(() => {
+    match each("new", "closed", "interrupted") {
+      "closed" => for (name, contents) in closed_store { write_file("db/{name}", contents) }
+      "interrupted" => for (name, contents) in interrupted_store {
+        write_file("db/{name}", contents)
+      }
+      else => {}
+    }
+
+    earlier = files_on_disk()
+    expect run_command("db import hill hill.csv").exit_code == 0
+    for file in ["db/catalog.0", "db/catalog.1", "db/catalog.end"] {
+      match each(Fate.all) {
+        :kept => {}
+        :removed => remove_file(file)
+        :emptied => write_file(file, "")
+        :zeroed => write_file(file, List.filled(contents_of(file).size, u8(0)))
+        :rolled_back => if earlier.get(file) is some(was) {
+          write_file(file, was)
+        } else {
+          remove_file(file)
+        }
+      }
+    }
+
+    scene()
+  })
+}
+
+// What's left of a damaged store may be all that its owner has to recover it from.
+test "an import refuses just the catalogs that check does, and then changes no file"
+    with scenarios {
+  set_time_limit(120s)
+  with_catalog_damage(() => {
+    before = files_on_disk()
+    verdict = run_command("db check").exit_code
+    expect run_command("db import hill resurvey.csv").exit_code == verdict
+    if verdict != 0 { expect verdict == 3 and files_on_disk() == before }
+  })
+}
+
+test "half a catalog is a damaged store, even without the folder of samples" with scenarios {
+  with_store(() => {
+    main_host().run_function(() => io.remove_tree("db/revisions"))
+    remove_file("db/catalog.{each(0, 1)}")
+    before = files_on_disk()
+    expect_damaged_catalog()
+    expect files_on_disk() == before
+  })
+}
