@@ -21,6 +21,6 @@
 - Every import makes a new revision, even if its samples are the same as the last one's. Nothing removes a revision.
 - The first import creates the store. No other command creates or changes anything.
 - A simplified profile's vertices are at surveyed distances. The same samples and tolerance always give the same vertices, in later versions of the program too.
-- A damaged file of samples affects only its own revision. A damaged catalog stops every command, until the folder is restored from a backup.
+- A damaged file of samples affects only its own revision. A damaged catalog stops every command, and is left as it is, until the folder is restored from a backup.
 - A catalog that was put back from a copy is refused if revisions/ has any file of samples beyond the one that the next import would write. That one alone looks like an interrupted import, and the next import replaces it. Files with other names are ignored.
 - Only the user who created a store can read its catalog, unless they change the files' permissions.

@@ -11,12 +11,14 @@ internal fn log_files(folder: Path) -> List<Path> {
   ["{folder}/{log_name}.0", "{folder}/{log_name}.1"]
 }
 
-internal fn has_log(folder: Path) -> Bool { log_files(folder).any(file => io.exists(file)) }
-
 internal fn samples_folder(folder: Path) -> Path { "{folder}/revisions" }
 
-// The log is made before any samples are saved, so samples without a log mean that it was lost.
-internal fn has_samples(folder: Path) -> Bool { io.exists(samples_folder(folder)) }
+// Both files of the log are made before anything is written to either, or any samples are saved. So
+// if this is true and one of them is missing, it was lost.
+internal fn has_contents(folder: Path) -> Bool {
+  io.exists(samples_folder(folder))
+    or log_files(folder).any(file => io.stat(file) is some(stat) and stat.size > 0)
+}
 
 internal fn samples_path(folder: Path, file: Size) -> Path {
   "{samples_folder(folder)}/{samples_name(file)}"

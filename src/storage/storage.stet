@@ -79,21 +79,21 @@ pub fn open(folder: Path) -> Store fails StoreError | io.Error {
     io.sync(file) catch io.Error { reason: :read_only | :unsupported, .. } {}
   }
 
-  catalog = read_catalog(folder)
-  require_no_lost_entries(folder, catalog)
-  Store { folder, catalog }
+  Store { folder, catalog: read_catalog(folder) }
 }
 
-fn read_catalog(folder: Path) -> Catalog {
+// Reads and checks the catalog, and changes nothing. The caller holds the folder's lock.
+fn read_catalog(folder: Path) -> Catalog fails StoreError | io.Error {
   claim if succeeds { wal.read(folder) returned _ }
-  claim if succeeds { has_whole_log(result) }
+  claim if succeeds { is_current(result, folder) }
 
   var catalog = Catalog.new()
   wal.read(folder, layout.log_name, record => replay(edit catalog, record)) catch e {
     if e.cause is not :missing { fail log_error(e) }
-    fail if layout.has_samples(folder) { StoreError.missing_log } else { StoreError.no_store }
+    fail if layout.has_contents(folder) { StoreError.missing_log } else { StoreError.no_store }
   }
 
+  require_no_lost_entries(folder, catalog)
   catalog
 }
 
@@ -107,11 +107,34 @@ pub fn Store.load(self, entry: Entry) -> Profile fails StoreError | io.Error {
 pub fn add_revision(folder: Path, path: PathName, survey: Profile) -> Entry
     fails StoreError | io.Error {
   // A revision is only reported as stored once the log has confirmed its entry.
-  claim if succeeds {
-    any wal.write(record) returned position {
-      Entry.decode(record) == result and wal.wait_synced(position) returned true
-    }
+  claim if succeeds { is_confirmed(result) }
+
+  // All that it changes, apart from making the folder, is left to one call of `append_revision`.
+  claim append_revision.calls.size <= 1
+  claim never uses files except [files.read, io.make_folders, io.lock, append_revision]
+  claim before append_revision(into, name, samples) {
+    into == folder and name == path and samples.points == survey.points
   }
+
+  io.make_folders(folder)
+  _lock = io.lock("{folder}/")
+
+  // Opening the log to write creates and repairs its files, so damage has to be found before that.
+  _ = read_catalog(folder) catch StoreError.no_store {}
+
+  append_revision(folder, path, survey)
+}
+
+// Whether this entry was written to the log, and the log said that it was durable.
+spec fn is_confirmed(entry: Entry) -> Bool {
+  any wal.write(record) returned position {
+    Entry.decode(record) == entry and wal.wait_synced(position) returned true
+  }
+}
+
+// Opens or creates the log, adds a revision, and closes it. The caller holds the folder's lock.
+fn append_revision(folder: Path, path: PathName, survey: Profile) -> Entry {
+  claim if succeeds { is_confirmed(result) }
 
   // All that it changes, apart from the log, is left to one call of `write_revision`.
   claim write_revision.calls.size <= 1
@@ -124,18 +147,7 @@ pub fn add_revision(folder: Path, path: PathName, survey: Profile) -> Entry
       and is_current(catalog, folder)
   }
 
-  claim never uses files except [
-    files.read,
-    io.make_folders,
-    io.lock,
-    wal.open_existing,
-    wal.run_writer,
-    write_revision,
-  ]
-
-  io.make_folders(folder)
-  _lock = io.lock("{folder}/")
-  if layout.has_samples(folder) and not layout.has_log(folder) { fail StoreError.missing_log }
+  claim never uses files except [files.read, wal.open_existing, wal.run_writer, write_revision]
 
   var catalog = Catalog.new()
   var log = wal.open_existing(
