@@ -294,7 +294,7 @@ fn restore_catalog_after(import_count: Size) {
 
 test "an old copy of the catalog is refused" with scenarios {
   with_store(() => {
-    restore_catalog_after(2)
+    restore_catalog_after(each(1, 2))
     expect_damaged_catalog()
   })
 }
