@@ -422,7 +422,8 @@ fn files_on_disk() -> Map<Text, List<u8>> { main_host().edit_disk(disk => disk.f
 
 // Makes a store, and does something to each file of its catalog, in every combination. The store is
 // a new one with its first revision, or an older one whose log is in its first or its second file.
-fn with_catalog_damage(scene: fn()) {
+// The scene gets the number of the last revision of "hill", which holds hill.csv.
+fn with_catalog_damage(scene: fn(Int)) {
   with_tool(() => {
     match each("new", "closed", "interrupted") {
       "closed" => for (name, contents) in closed_store { write_file("db/{name}", contents) }
@@ -433,7 +434,8 @@ fn with_catalog_damage(scene: fn()) {
     }
 
     earlier = files_on_disk()
-    expect run_command("db import hill hill.csv").exit_code == 0
+    report = run_command("db import hill hill.csv").stdout
+    revision = report.words().get(2)?.to_int() else panic("the import reports its revision")
     for file in ["db/catalog.0", "db/catalog.1", "db/catalog.end"] {
       match each(Fate.all) {
         :kept => {}
@@ -448,7 +450,7 @@ fn with_catalog_damage(scene: fn()) {
       }
     }
 
-    scene()
+    scene(revision)
   })
 }
 
@@ -456,11 +458,29 @@ fn with_catalog_damage(scene: fn()) {
 test "an import refuses just the catalogs that check does, and then changes no file"
     with scenarios {
   set_time_limit(120s)
-  with_catalog_damage(() => {
+  with_catalog_damage(_ => {
     before = files_on_disk()
     verdict = run_command("db check").exit_code
     expect run_command("db import hill resurvey.csv").exit_code == verdict
     if verdict != 0 { expect verdict == 3 and files_on_disk() == before }
+  })
+}
+
+test "whatever happens to the catalog, a reported revision is still there or damage is reported"
+    with scenarios {
+  set_time_limit(120s)
+  with_catalog_damage(revision => {
+    if each(true, false) {
+      newest = files_on_disk().keys().filter(file => file.ends_with(".samples")).max()
+      remove_file(newest else panic("the store has a revision"))
+    }
+
+    // Another import mustn't take its number either.
+    for _ in 0..2 {
+      shown = run_command("db show hill -r {revision}")
+      expect shown == printed("{header}{hill}") or (shown.exit_code == 3 and shown.stdout == "")
+      _ = run_command("db import hill resurvey.csv")
+    }
   })
 }
 
