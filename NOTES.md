@@ -22,5 +22,6 @@
 - The first import creates the store. No other command creates or changes anything.
 - A simplified profile's vertices are at surveyed distances. The same samples and tolerance always give the same vertices, in later versions of the program too.
 - A damaged file of samples affects only its own revision. A damaged catalog stops every command, and is left as it is, until the folder is restored from a backup.
-- A catalog that was put back from a copy is refused if revisions/ has any file of samples beyond the one that the next import would write. That one alone looks like an interrupted import, and the next import replaces it. Files with other names are ignored.
+- A catalog counts as damaged if revisions/ has a receipt (an empty `.stored` file) for a revision that it doesn't list, or any file of samples beyond the one that the next import would write. So restore a backup into an empty folder. Files with other names are ignored.
+- That next file of samples, with no receipt, is taken for an interrupted import, and the next import replaces it. A revision has no receipt if its import was killed or exited with 4, or was by the first version. So the loss of such a revision from the very end of the catalog can go unnoticed.
 - Only the user who created a store can read its catalog, unless they change the files' permissions.

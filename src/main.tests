@@ -309,7 +309,13 @@ test "an old catalog is refused while any file is left that an interrupted impor
       if each(true, false) { left[number] = contents_of(file) } else { remove_file(file) }
     }
 
-    if left.any((number, _) => number > 3) {
+    // The first version made no receipts, so its stores only have the samples to go by.
+    receipt = each(none, some(3), some(6))
+    for number in 3..=6 {
+      if receipt != number { remove_file("db/revisions/00000{number}.stored") }
+    }
+
+    if receipt is not none or left.any((number, _) => number > 3) {
       expect_damaged_catalog()
       for number, contents in left {
         expect contents_of("db/revisions/00000{number}.samples") == contents
@@ -323,6 +329,16 @@ test "an old catalog is refused while any file is left that an interrupted impor
   })
 }
 
+test "an import that can't make its receipt says so, and its revision can be read" with scenarios {
+  with_store(() => {
+    main_host().edit_disk(disk => disk.denied.push("db/revisions/000003.stored"))
+    outcome = run_command("db import dale hill.csv")
+    expect outcome.exit_code == 4 and outcome.stdout == ""
+    expect outcome.stderr.starts_with("profiles: revision 1 of dale was stored, but its receipt")
+    expect run_command("db show dale") == printed("{header}{hill}")
+  })
+}
+
 test "a file number with more than six digits is still found" with scenarios {
   with_store(() => {
     write_file("db/revisions/1000000.samples", "")
@@ -332,7 +348,9 @@ test "a file number with more than six digits is still found" with scenarios {
 
 test "other files among the samples aren't taken for revisions" with scenarios {
   with_store(() => {
-    for name in [".DS_Store", "000009", "000009.samples.bak", "9.samples", "+00009.samples"] {
+    for name in [
+      ".DS_Store", "000009", "000009.samples.bak", "9.samples", "+00009.samples", "9.stored",
+    ] {
       write_file("db/revisions/{name}", "")
     }
 

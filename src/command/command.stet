@@ -128,7 +128,7 @@ fn status_of(e: StoreError) -> Status {
     :no_store | :bad_copy | :log_unavailable(_) | :log_refused(_) | :log_stuck => :failed
     :damaged_log(_) | :missing_log | :lost_entries => :damaged
     :missing_samples(_) | :damaged_samples(_, _) => :damaged
-    :unconfirmed => :unconfirmed
+    :unconfirmed | :no_receipt(_, _) => :unconfirmed
   }
 }
 

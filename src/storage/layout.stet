@@ -2,6 +2,7 @@
 //
 //     catalog.0, catalog.1, catalog.end    the write-ahead log, with an entry for each revision
 //     revisions/000001.samples             one revision's samples, which are never changed
+//     revisions/000001.stored              an empty receipt, made once the log has that revision
 import io
 
 internal const log_name = "catalog"
@@ -20,29 +21,38 @@ internal fn has_contents(folder: Path) -> Bool {
     or log_files(folder).any(file => io.stat(file) is some(stat) and stat.size > 0)
 }
 
+internal table Kind | suffix: Str {
+  samples           | ".samples"
+  receipt           | ".stored"
+}
+
 internal fn samples_path(folder: Path, file: Size) -> Path {
-  "{samples_folder(folder)}/{samples_name(file)}"
+  "{samples_folder(folder)}/{name_of(:samples, file)}"
 }
 
-internal fn samples_name(file: Size) -> Text { "{file.zero_pad(6)}.samples" }
+internal fn receipt_path(folder: Path, file: Size) -> Path {
+  "{samples_folder(folder)}/{name_of(:receipt, file)}"
+}
 
-// Returns none if the store gives no file this name.
-fn file_named(name: Str) -> Size? {
-  claim every file: Size { (result == file) == (name == samples_name(file)) }
+internal fn name_of(kind: Kind, file: Size) -> Text { "{file.zero_pad(6)}{kind.suffix}" }
 
-  digits = try name.strip_suffix(".samples")
+// Returns none if the store gives no file of that kind this name.
+fn file_named(kind: Kind, name: Str) -> Size? {
+  claim every file: Size { (result == file) == (name == name_of(kind, file)) }
+
+  digits = try name.strip_suffix(kind.suffix)
   file = try Size.of(try digits.parse_digits(10))
-  if name == samples_name(file) { file } else { none }
+  if name == name_of(kind, file) { file } else { none }
 }
 
-// The numbers of the files of samples that are on disk, whether or not the catalog lists them.
-internal fn saved_files(folder: Path) -> List<Size> {
-  names = io.list_names(samples_folder(folder)) catch io.Error {
-    reason: :missing | :not_folder,
-    ..,
-  } {
-    return []
-  }
+// The names in the folder of samples, whether or not the catalog accounts for them.
+internal fn saved_names(folder: Path) -> List<Text> {
+  io.list_names(samples_folder(folder)) catch io.Error { reason: :missing | :not_folder, .. } { [] }
+}
 
-  names.filter_map(name => file_named(name))
+// Whether any of these names is of that kind, and has a number greater than `last`.
+internal fn has_later(names: [Text], kind: Kind, last: Int) -> Bool {
+  claim result == any file: Size { file > last and names.has(name_of(kind, file)) }
+
+  names.any(name => file_named(kind, name) is some(file) and file > last)
 }

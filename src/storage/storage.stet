@@ -25,6 +25,7 @@ pub type StoreError =
   | log_refused(system.FsError)
   | log_stuck
   | unconfirmed
+  | no_receipt(Entry, io.Error)
 
 pub StoreError is Shown {
   fn text(self) -> LogLine {
@@ -40,6 +41,7 @@ pub StoreError is Shown {
       :log_refused(reason) => "couldn't write the catalog, so nothing was stored: {reason}"
       :log_stuck => "couldn't sync the catalog, so nothing was stored"
       :unconfirmed => "couldn't sync the catalog, so the revision may or may not have been stored"
+      :no_receipt(entry, e) => "{describe(entry)} was stored, but its receipt wasn't: {e}"
     }
   }
 }
@@ -106,12 +108,26 @@ pub fn Store.load(self, entry: Entry) -> Profile fails StoreError | io.Error {
 // Stores a survey as the path's next revision, and creates the store if there's none.
 pub fn add_revision(folder: Path, path: PathName, survey: Profile) -> Entry
     fails StoreError | io.Error {
-  // A revision is only reported as stored once the log has confirmed its entry.
+  // A revision is only reported as stored once the log has confirmed its entry, and it has a
+  // durable receipt. One that the log might still lose never gets a receipt.
   claim if succeeds { is_confirmed(result) }
+  claim if succeeds {
+    io.open_to_write(layout.receipt_path(folder, result.file), true, true) returned _
+  }
 
-  // All that it changes, apart from making the folder, is left to one call of `append_revision`.
+  claim before io.open_to_write(file, _, _) {
+    any append_revision returned entry { file == layout.receipt_path(folder, entry.file) }
+  }
+
+  // Every other change to a file is left to one call of `append_revision`.
   claim append_revision.calls.size <= 1
-  claim never uses files except [files.read, io.make_folders, io.lock, append_revision]
+  claim never uses files except [
+    files.read,
+    io.make_folders,
+    io.lock,
+    io.open_to_write,
+    append_revision,
+  ]
   claim before append_revision(into, name, samples) {
     into == folder and name == path and samples.points == survey.points
   }
@@ -122,7 +138,14 @@ pub fn add_revision(folder: Path, path: PathName, survey: Profile) -> Entry
   // Opening the log to write creates and repairs its files, so damage has to be found before that.
   _ = read_catalog(folder) catch StoreError.no_store {}
 
-  append_revision(folder, path, survey)
+  entry = append_revision(folder, path, survey)
+
+  // Without a receipt, a catalog that lost its last entry would look like an interrupted import.
+  _ = io.open_to_write(layout.receipt_path(folder, entry.file)) catch e {
+    fail StoreError.no_receipt(entry, e)
+  }
+
+  entry
 }
 
 // Whether this entry was written to the log, and the log said that it was durable.
@@ -257,17 +280,20 @@ fn log_error(e: error.Error) -> StoreError {
   if e.cause is :damaged { :damaged_log(e) } else { :log_unavailable(e) }
 }
 
-// An interrupted import leaves at most the next file. If there's any later one, the catalog is out
-// of date, as after a partial restore, and imports would overwrite revisions.
+// An interrupted import leaves at most the next file of samples, with no receipt. If there's more,
+// the catalog is out of date, as after a partial restore, and imports would overwrite revisions.
 fn require_no_lost_entries(folder: Path, catalog: Catalog) {
   claim io.list_names(layout.samples_folder(folder)) called
   claim every io.list_names(_) returned names {
     succeeds == every file: Size {
-      if names.has(layout.samples_name(file)) { file <= catalog.file_count + 1 }
+      (if names.has(layout.name_of(:samples, file)) { file <= catalog.file_count + 1 })
+        and (if names.has(layout.name_of(:receipt, file)) { file <= catalog.file_count })
     }
   }
 
-  if layout.saved_files(folder).any(file => file > catalog.file_count + 1) {
+  names = layout.saved_names(folder)
+  if layout.has_later(names, :samples, catalog.file_count + 1)
+      or layout.has_later(names, :receipt, catalog.file_count) {
     fail StoreError.lost_entries
   }
 }
