@@ -233,6 +233,15 @@ test "check names every damaged revision, and the others can still be read" with
   })
 }
 
+test "check doesn't call a store damaged because it may not read a file" with scenarios {
+  with_store(() => {
+    main_host().edit_disk(disk => disk.denied.push("db/revisions/000001.samples"))
+    outcome = run_command("db check")
+    expect outcome.exit_code == 2 and outcome.stdout == ""
+    expect outcome.stderr.starts_with("profiles: couldn't read revision 1 of hill: ")
+  })
+}
+
 // With a catalog that lacks a revision, an import would give its number to other samples.
 fn expect_damaged_catalog() {
   for command in ["db check", "db show hill", "db import hill hill.csv", "db check"] {
