@@ -242,6 +242,32 @@ test "check doesn't call a store damaged because it may not read a file" with sc
   })
 }
 
+table Condition | exit_code: Int {
+  sound         | 0
+  unreadable    | 2
+  missing       | 3
+  altered       | 3
+}
+
+test "show exits by the state of its revision, and check by the worst of them" with scenarios {
+  with_store(() => {
+    conditions = [each(Condition.all), each(Condition.all)]
+    for at, condition in conditions {
+      file = "db/revisions/00000{at + 1}.samples"
+      match condition {
+        :sound => {}
+        :unreadable => main_host().edit_disk(disk => disk.denied.push(file))
+        :missing => remove_file(file)
+        :altered => write_file(file, "0,0")
+      }
+
+      expect run_command("db show hill -r {at + 1}").exit_code == condition.exit_code
+    }
+
+    expect run_command("db check").exit_code == conditions.map(c => c.exit_code).max()
+  })
+}
+
 // With a catalog that lacks a revision, an import would give its number to other samples.
 fn expect_damaged_catalog() {
   for command in ["db check", "db show hill", "db import hill hill.csv", "db check"] {
