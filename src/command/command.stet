@@ -32,7 +32,7 @@ NotFound is Shown {
   }
 }
 
-type CheckFailed { bad_count: Int, total: Size }
+type CheckFailed { bad_count: Int, total: Size, found_damage: Bool }
 
 // Whether `survey` was loaded as this revision of the path, or as its latest if there's no number.
 spec fn was_loaded(survey: Profile, store: Store, path: PathName, revision: Int?) -> Bool {
@@ -107,7 +107,10 @@ pub fn run(folder: Path, command: Command) -> u8 {
       NotFound(e) => report(:refused, "{e}")
       profile_csv.ParseError(e) => report(:refused, "{e}")
       StoreError(e) => report(status_of(e), "{e}")
-      CheckFailed(e) => report(:damaged, "{e.bad_count} of {e.total} revisions failed the check")
+      CheckFailed(e) => report(
+        if e.found_damage { :damaged } else { :failed },
+        "{e.bad_count} of {e.total} revisions failed the check",
+      )
       io.Error(e) => report(:failed, "{e}")
     }
   }
@@ -198,19 +201,25 @@ fn check(store: Store) -> Text {
   claim every entry in store.catalog.entries() { Store.load(_, entry) called }
 
   entries = store.catalog.entries()
-  var bad_count = 0
+  var bad_count = 0, found_damage = false
   for entry in entries {
     _ = store.load(entry) catch failure {
       bad_count += 1
       match failure {
-        StoreError(e) => Log.line("profiles: {e}")
+        StoreError(e) => {
+          found_damage = true
+          Log.line("profiles: {e}")
+        }
         io.Error(e) =>
           Log.line("profiles: couldn't read revision {entry.revision} of {entry.path}: {e}")
       }
     }
   }
 
-  if bad_count > 0 { fail CheckFailed { bad_count, total: entries.size } }
+  if bad_count > 0 {
+    fail CheckFailed { bad_count, total: entries.size, found_damage }
+  }
+
   paths = store.catalog.revisions.size.with_noun("path", "paths")
   "ok: {entries.size.with_noun("revision", "revisions")} of {paths}\n"
 }
