@@ -3,7 +3,7 @@ import io
 import sim
 import server/scenarios {
   CommandResult, check_all_or_nothing, check_concurrent, main_host, power_loss, read_file_bytes,
-  remove_file, run_command, start_command, write_file,
+  remove_file, run_command, set_disk_fault, start_command, write_file,
 }
 
 const header = "distance_cm,elevation_cm\n"
@@ -544,5 +544,47 @@ test "half a catalog is a damaged store, even without the folder of samples" wit
     before = files_on_disk()
     expect_damaged_catalog()
     expect files_on_disk() == before
+  })
+}
+
+test "what was seen after a fault in the log's recovery survives a power cut" with scenarios {
+  set_time_limit(120s)
+  with_tool(() => {
+    for (name, contents) in interrupted_store { write_file("db/{name}", contents) }
+    simulate(() => { _ = run_command("db import hill hill.csv") })
+    seen = run_command("db list")
+    expect seen.exit_code == 0
+
+    power_loss()
+    expect run_command("db list") == seen
+    expect run_command("db import dale resurvey.csv").exit_code == 0
+    expect run_command("db check").exit_code == 0
+    expect_surveys([("hill -r 1", hill), ("hill -r 2", resurvey), ("dale", resurvey)])
+  })
+}
+
+test "what was seen after the disk stopped syncing survives a power cut" with scenarios {
+  set_time_limit(120s)
+  with_tool(() => {
+    if each(true, false) { expect run_command("db import dale hill.csv").exit_code == 0 }
+
+    // An import syncs fewer times than this, so the last choices let it finish.
+    good_syncs = each(0..=20)
+    set_disk_fault(:error_after(good_syncs), optional: true)
+    exit_code = run_command("db import hill hill.csv").exit_code
+    if good_syncs == 20 { expect exit_code == 0 }
+    set_disk_fault(:ok)
+
+    seen = run_command("db show hill -r 1")
+    is_stored = seen == printed("{header}{hill}")
+    expect if is_stored {
+      exit_code is 0 | 4
+    } else {
+      exit_code is 2 | 4 and seen.exit_code is 1 | 2
+    }
+
+    power_loss()
+    expect run_command("db import hill resurvey.csv").exit_code == 0
+    if is_stored { expect run_command("db show hill -r 1") == seen }
   })
 }
