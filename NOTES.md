@@ -1,7 +1,9 @@
 # Notes
 
 ## Open questions about the spec
-- **Does "keeps only the vertices that it needs" mean the fewest possible?** Here it means that no vertex can be left out. The search also aims for the fewest, but doesn't always find them, because an exact search would have to try every height at every sample.
+- **Does "keeps only the vertices that it needs" mean the fewest possible?** Here it means that no vertex can be left out. The search also aims for the fewest, but doesn't always find them, because an exact search would have to try every height at every sample. At a tolerance of 4, the samples `4,-2` `8,2` `11,-1` `15,2` `19,0` keep four vertices, though `4,-2` `8,3` `19,0` would do. A better search would change what stored revisions simplify to.
+- **Should a survey whose last line has no line ending be refused?** Here it's accepted, since many editors write such files. But so is one that was cut short, and `5,1234` cut to `5,12` is stored as lower ground.
+- **Who may read a store?** Here the catalog is private to its creator, so colleagues can't use the store, while the files of samples get the usual permissions. Both could be private, or both shared.
 - **Is a simplified profile stored?** Here only the raw samples are. A simplified version is worked out from them when it's asked for, at any tolerance.
 
 ## Rules that must always hold
@@ -21,6 +23,8 @@
 - Every import makes a new revision, even if its samples are the same as the last one's. Nothing removes a revision.
 - The first import creates the store. No other command creates or changes anything.
 - A simplified profile's vertices are at surveyed distances. The same samples and tolerance always give the same vertices, in later versions of the program too.
+- Where a diff interpolates an elevation, it rounds it up, so that rise may be off by less than a centimetre.
+- `check` exits with 3 if any revision is damaged, and with 2 if it only met files that it couldn't read.
 - A damaged file of samples affects only its own revision. A damaged catalog stops every command, and is left as it is, until the folder is restored from a backup.
 - A catalog counts as damaged if revisions/ has a receipt (an empty `.stored` file) for a revision that it doesn't list, or any file of samples beyond the one that the next import would write. So restore a backup into an empty folder. Files with other names are ignored.
 - That next file of samples, with no receipt, is taken for an interrupted import, and the next import replaces it. A revision has no receipt if its import was killed or exited with 4, or was by the first version. So the loss of such a revision from the very end of the catalog can go unnoticed.
