@@ -1,10 +1,7 @@
 # Notes
 
 ## Open questions about the spec
-- **Does "keeps only the vertices that it needs" mean the fewest possible?** Here it means that no vertex can be left out. The search also aims for the fewest, but doesn't always find them, because an exact search would have to try every height at every sample. At a tolerance of 4, the samples `4,-2` `8,2` `11,-1` `15,2` `19,0` keep four vertices, though `4,-2` `8,3` `19,0` would do. A better search would change what stored revisions simplify to.
-- **Should a survey whose last line has no line ending be refused?** Here it's accepted, since many editors write such files. But so is one that was cut short, and `5,1234` cut to `5,12` is stored as lower ground.
-- **Who may read a store?** Here the catalog is private to its creator, so colleagues can't use the store, while the files of samples get the usual permissions. Both could be private, or both shared.
-- **Is a simplified profile stored?** Here only the raw samples are. A simplified version is worked out from them when it's asked for, at any tolerance.
+None.
 
 ## Rules that must always hold
 1. At every surveyed distance, the simplified profile, interpolated with rounding up, is never below the ground.
@@ -14,18 +11,24 @@
 5. A revision reads back as the samples that I imported, in later versions of the program too. If its files are damaged, I get an error and never other samples.
 6. Adding a revision never changes what an earlier one returns.
 7. A revision that I've been told of, or have seen, survives a crash or a power cut. An import that's interrupted leaves a whole revision or none.
+8. The least clearance that I'm shown is never more than the true one anywhere in its row, nor a whole centimetre less than the true least.
+9. Every short place is in a listed breach, no other place is, and exit code 0 means there's none.
 
 ## Other rules
 - A number has at most 18 digits, not counting leading zeros. Distances and elevations may be negative, and a tolerance may be 0.
 - A survey needs at least one sample. One whose distances repeat or go back is refused, and not sorted.
-- A survey may begin with the header `distance_cm,elevation_cm` or `distance,elevation`, in any case. Any other header is refused, since it may mean other units. Blank lines and spaces around a number are ignored, and quotes aren't accepted.
+- A survey may begin with the header `distance_cm,elevation_cm` or `distance,elevation`, in any case. Any other header is refused, since it may mean other units. Blank lines and spaces around a number are ignored, and quotes aren't accepted. The last line needs no line ending.
+- A line file is read by the same rules, but has to begin with the header `distance_cm,elevation_cm,sag_cm`, in any case. Its first fault is the one that's reported. A span that's too long is blamed on the row that ends it.
 - A path's name is any text that isn't blank and has no control characters. Names are compared exactly, so `Ridge` and `ridge` are two paths.
 - Every import makes a new revision, even if its samples are the same as the last one's. Nothing removes a revision.
 - The first import creates the store. No other command creates or changes anything.
+- Only raw samples are stored. A simplified profile is worked out when it's asked for. None of its vertices can be left out, but they needn't be the fewest possible.
 - A simplified profile's vertices are at surveyed distances. The same samples and tolerance always give the same vertices, in later versions of the program too.
 - Where a diff interpolates an elevation, it rounds it up, so that rise may be off by less than a centimetre.
+- `clearance` loads its revisions before it reads the line file, so a missing or damaged revision is reported ahead of a bad line. `--since` may name any revision, even the checked one or a later one.
+- A revision covers the distances from its first sample to its last, both included. So one with a single sample gives a `was_cm` for a breach at just that distance.
 - `check` exits with 3 if any revision is damaged, and with 2 if it only met files that it couldn't read.
 - A damaged file of samples affects only its own revision. A damaged catalog stops every command, and is left as it is, until the folder is restored from a backup.
 - A catalog counts as damaged if revisions/ has a receipt (an empty `.stored` file) for a revision that it doesn't list, or any file of samples beyond the one that the next import would write. So restore a backup into an empty folder. Files with other names are ignored.
 - That next file of samples, with no receipt, is taken for an interrupted import, and the next import replaces it. A revision has no receipt if its import was killed or exited with 4, or was by the first version. So the loss of such a revision from the very end of the catalog can go unnoticed.
-- Only the user who created a store can read its catalog, unless they change the files' permissions.
+- A store is private to its creator: only they can read its catalog, which every command needs, unless they change the files' permissions. The files of samples get the usual permissions.
