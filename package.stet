@@ -3,6 +3,7 @@ stet 55 sha384:26ddffcae810c9e652173bd82c143449b901fbec22662ef3d37be99e9c436ea6b
 // The layers, lowest first. A restricted one can only compute.
 folder src/geometry restricted
 folder src/simplify restricted
+folder src/clearance restricted
 folder src/formats restricted
 folder src/storage trusted
 folder src/command trusted

@@ -36,7 +36,7 @@ spec fn sample_in(line: [u8]) -> Point? {
   Point { distance: try number_in(first), elevation: try number_in(second) }
 }
 
-spec fn number_in(field: [u8]) -> Centimetres? {
+internal spec fn number_in(field: [u8]) -> Centimetres? {
   number = try parsed_int(field.trim())
   if -999_999_999_999_999_999 <= number <= 999_999_999_999_999_999 { number } else { none }
 }
@@ -94,7 +94,7 @@ fn add_sample(edit profile: Profile?, line: [u8]) {
   }
 }
 
-fn parse_number(field: [u8]) -> Centimetres {
+internal fn parse_number(field: [u8]) -> Centimetres {
   claim if number_in(field) is some(number) { succeeds and result == number } else { fails }
 
   text = field.trim()

@@ -1,0 +1,91 @@
+// Reads the supports of a line from CSV, with a row such as `30000,11900,600` for each.
+pub module
+
+import geometry { Centimetres, Point }
+import clearance/line { Sag, Span, max_span }
+import ./profile_csv
+
+pub table Problem | message: LogLine {
+  no_header       | "expected the header distance_cm,elevation_cm,sag_cm"
+  not_a_support   | "expected a distance, an elevation and a sag in whole centimetres, as in 0,900,50"
+  too_large       | "a number has more than 18 digits"
+  out_of_order    | "the distance has to be greater than the one before"
+  too_long        | "a span can't be longer than 100,000,000 cm"
+  negative_sag    | "a sag can't be negative"
+  last_sag        | "the last support starts no span, so its sag has to be 0"
+}
+
+pub type LineError = bad_row(line_number: Int, Problem) | too_few_supports
+
+pub LineError is Shown {
+  fn text(self) -> LogLine {
+    match self {
+      :bad_row(line_number, problem) => "line {line_number}: {problem.message}"
+      :too_few_supports => "a line needs at least two supports"
+    }
+  }
+}
+
+// The sag is that of the span which starts here.
+data Support { point: Point, sag: Sag }
+
+pub fn parse(input: [u8]) -> List<Span> fails LineError {
+  var spans = List<Span>(), previous: Support? = none
+  var has_header = false, line_number = 0, last_row = 0
+  for raw_line in (input.strip_prefix("\u{feff}") else input).split('\n') {
+    line_number += 1
+    row = raw_line.trim()
+    if row.is_empty() { continue }
+    if previous is none and is_header(row) {
+      has_header = true
+      continue
+    }
+
+    if not has_header { fail LineError.bad_row(line_number, :no_header) }
+    previous = add_support(edit spans, previous, row) catch problem {
+      fail LineError.bad_row(line_number, problem)
+    }
+
+    last_row = line_number
+  }
+
+  if previous is some(last) and last.sag != 0 { fail LineError.bad_row(last_row, :last_sag) }
+  if spans.is_empty() { fail LineError.too_few_supports }
+  spans
+}
+
+fn is_header(row: [u8]) -> Bool {
+  (distance, elevation, sag) = fields_of(row) else return false
+  distance.trim().equals_no_case_ascii("distance_cm")
+    and elevation.trim().equals_no_case_ascii("elevation_cm")
+    and sag.trim().equals_no_case_ascii("sag_cm")
+}
+
+fn fields_of(row: [u8]) -> ([u8], [u8], [u8])? {
+  (first, some(rest)) = row.cut(',') else return none
+  (second, some(third)) = rest.cut(',') else return none
+  (first, second, third)
+}
+
+// Returns this row's support, and adds the span that ends there, unless it's the first.
+fn add_support(edit spans: List<Span>, previous: Support?, row: [u8]) -> Support {
+  support = parse_support(row)
+  start = previous else return support
+  length = support.point.distance - start.point.distance
+  if length <= 0 { fail Problem.out_of_order }
+  if length > max_span { fail Problem.too_long }
+  spans.push(Span { start: start.point, end: support.point, sag: start.sag })
+  support
+}
+
+fn parse_support(row: [u8]) -> Support {
+  (distance, elevation, sag) = fields_of(row) else fail Problem.not_a_support
+  point = Point { distance: parse_number(distance), elevation: parse_number(elevation) }
+  Support { point, sag: Sag.of(parse_number(sag)) else fail Problem.negative_sag }
+}
+
+fn parse_number(field: [u8]) -> Centimetres {
+  profile_csv.parse_number(field) catch problem {
+    fail if problem is :too_large { Problem.too_large } else { Problem.not_a_support }
+  }
+}
