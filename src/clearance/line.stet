@@ -10,3 +10,10 @@ pub type Sag = Int where 0 <= it <= max_centimetres
 // A wire or a radio path from one support to the next. The sag is measured at mid-span.
 pub data Span { start: Point, end: Point, sag: Sag }
   where start.distance < end.distance, end.distance - start.distance <= max_span
+
+pub fn Span.length(self) -> Int { @end.distance - @start.distance }
+
+pub type Positive = Int where 1 <= it <= 999_999_999_999_999_999
+
+// A radio link also has to clear the earth's bulge, and 60% of its first Fresnel zone.
+pub data Radio { megahertz: Positive, earth_radius_km: Positive }

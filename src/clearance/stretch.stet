@@ -1,0 +1,107 @@
+// Works out the clearance at one place, exactly. All of it but the Fresnel zone is a fraction, and
+// the zone is a square root, so it's compared by squaring.
+part of clearance
+
+// The ground from a sample up to, but not including, the next.
+data Incline { sample: Point, rise: Rise, run: Run }
+type Rise = Int where -2 * max_centimetres <= it <= 2 * max_centimetres
+type Run = Int where 1 <= it <= 2 * max_centimetres
+
+fn incline_at(ground: Profile, distance: Centimetres) -> Incline {
+  require ground.first().distance <= distance
+
+  index = ground.points.partition_point(point => point.distance <= distance)
+  sample = ground.points[index - 1]
+
+  // The last sample's incline is only used at that sample, so any rise would do.
+  next = ground.points.get(index) else return Incline { sample, rise: 0, run: 1 }
+  Incline { sample, rise: next.elevation - sample.elevation, run: next.distance - sample.distance }
+}
+
+// Some of a span's places, over ground that's straight. Both ends are included.
+data Stretch { span: Span, radio: Radio?, incline: Incline, from: Centimetres, to: Centimetres }
+  where span.start.distance <= from <= to <= span.end.distance,
+    incline.sample.distance <= from,
+    to < incline.sample.distance + incline.run
+
+// The longest stretch that starts at `from`, and doesn't go past `limit`.
+fn stretch_from(
+  span: Span,
+  radio: Radio?,
+  ground: Profile,
+  from: Centimetres,
+  limit: Centimetres,
+) -> Stretch {
+  require span.start.distance <= from <= limit <= span.end.distance, ground.first().distance <= from
+
+  incline = incline_at(ground, from)
+  Stretch { span, radio, incline, from, to: min(limit, incline.sample.distance + incline.run - 1) }
+}
+
+// The distances from this place to the two supports.
+fn Stretch.sides(self, place: Centimetres) -> (Int, Int) {
+  (place - @span.start.distance, @span.end.distance - place)
+}
+
+// Returns wire / L² - ground / run - bulge / (200,000 × KM), multiplied by those three divisors.
+// There's no bulge without a radio.
+fn Stretch.combine(self, wire: i128, ground: i128, bulge: Int) -> Integer {
+  square = @span.length() * @span.length()
+  flat =
+    Integer.from_i128(wire).mul_int(@incline.run).sub(Integer.from_i128(ground).mul_int(square))
+  radio = @radio else return flat
+  flat.mul(Integer.from_i128(i128(radio.earth_radius_km) * 200_000))
+    .sub(Integer.from_i128(i128(square) * @incline.run).mul_int(bulge))
+}
+
+// What a centimetre is in the units of `combine`.
+fn Stretch.scale(self) -> Integer { @combine(@span.length() * @span.length(), 0, 0) }
+
+// How far the clearance exceeds this height, before the Fresnel zone, in the units of `combine`.
+fn Stretch.room(self, place: Centimetres, height: Clearance) -> Integer {
+  require @from <= place <= @to
+
+  (a, b) = @sides(place)
+  chord = i128(@span.start.elevation - height) * b + i128(@span.end.elevation - height) * a
+  @combine(
+    chord * @span.length() - i128(@span.sag) * 4 * (a * b),
+    i128(@incline.sample.elevation) * @incline.run
+      + i128(@incline.rise) * (place - @incline.sample.distance),
+    a * b,
+  )
+}
+
+// Whether the unrounded clearance is at least this height.
+fn Stretch.clears(self, place: Centimetres, height: Clearance) -> Bool {
+  require @from <= place <= @to
+
+  room = @room(place, height)
+  if room.sign() < 0 { return false }
+  radio = @radio else return true
+  (a, b) = @sides(place)
+  scale = @scale()
+  room.mul(room)
+      .mul_int(radio.megahertz)
+      .mul_int(@span.length())
+      .compare(scale.mul(scale).mul_int(10_800).mul_int(a * b))
+    >= 0
+}
+
+// The clearance, rounded down.
+fn Stretch.clearance(self, place: Centimetres) -> Clearance {
+  require @from <= place <= @to
+
+  division = @room(place, 0).div_rem_floor(@scale()) else panic("the scale is positive")
+  whole = division.quotient.to_int() else panic("a clearance fits in an Int")
+  radio = @radio else return to_clearance(whole)
+
+  // With both parts rounded down, their difference is right or a centimetre too high.
+  (a, b) = @sides(place)
+  zone = Int(i128(a * b) * 10_800 / (i128(radio.megahertz) * @span.length())).isqrt()
+  estimate = to_clearance(i128(whole) - zone)
+  if @clears(place, estimate) { estimate } else { to_clearance(estimate - 1) }
+}
+
+fn to_clearance(height: i128) -> Clearance {
+  Clearance.of(height) else panic("a clearance is within four times the range of an elevation")
+}
