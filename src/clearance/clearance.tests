@@ -53,3 +53,53 @@ test "a Fresnel zone that only touches the ground is clear" {
   // At mid-span the bulge is 200, and the zone 100.
   expect stretch_from(span, radio, ground, 0, 400_000).clearance(200_000) == 0
 }
+
+fn model_least(scene: Scene, from: Int, to: Int) -> Least {
+  Scene { span, radio, ground } = scene
+  place = model.lowest_place(span, radio, ground, from, to)
+  Least { place, clearance: model.clearance(span, radio, ground, place) }
+}
+
+test "the least is what a look at every place finds" (sketch: Sketch, skipped: (u8, u8)) {
+  scene = sketch.scene()
+  Scene { span, radio, ground } = scene
+  (start, end) = (span.start.distance, span.end.distance)
+  expect least_between(span, radio, ground, start, end) == model_least(scene, start, end)
+
+  from = start + skipped.0 % (end - start + 1)
+  to = end - skipped.1 % (end - from + 1)
+  expect least_between(span, radio, ground, from, to) == model_least(scene, from, to)
+}
+
+test "at the limits of every number, no place near the least is lower" {
+  scene = each_extreme_scene()
+  Scene { span, radio, ground } = scene
+  (start, end) = (span.start.distance, span.end.distance)
+  least = least_between(span, radio, ground, start, end)
+  expect least == model_least(scene, max(start, least.place - 2), min(end, least.place + 2))
+}
+
+test "a tie goes to the first place, whether or not a sample lies between" {
+  radio = each(none, some(Radio { megahertz: 7, earth_radius_km: 3 }))
+  span = Span { start: point(0, 900), end: point(101, 900), sag: 50 }
+  level = each(
+    profile([point(0, 0), point(101, 0)]),
+    profile([point(-9, 0), point(51, 0), point(120, 0)]),
+  )
+  expect least_between(span, radio, level, 0, 101).place == 50
+
+  peaks = profile([point(0, 0), point(20, 300), point(33, 0), point(81, 300), point(101, 0)])
+  expect least_between(span, radio, peaks, 0, 101).place == 20
+  expect least_between(Span { ..span, sag: 0 }, none, level, 3, 101).place == 3
+}
+
+test "a difference of roots is compared exactly" {
+  for first in 0..=12 {
+    for second in 0..=12 {
+      for gap in -13..=13 {
+        (near, far) = (Integer.from_int(first * first), Integer.from_int(second * second))
+        expect is_below_roots(Integer.from_int(gap), near, far) == (gap < first - second)
+      }
+    }
+  }
+}

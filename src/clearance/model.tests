@@ -121,3 +121,17 @@ fn radio_for(link: Link) -> Radio? {
     :flat_earth => Radio { megahertz: 300, earth_radius_km: max_centimetres }
   }
 }
+
+// The first place from `from` to `to` where the unrounded clearance is least.
+pub fn lowest_place(span: Span, radio: Radio?, ground: Profile, from: Int, to: Int) -> Int {
+  var lowest = from, least = fine_clearance(span, radio, ground, from)
+  for place in from + 1..=to {
+    here = fine_clearance(span, radio, ground, place)
+    if here.compare(least) < 0 {
+      lowest = place
+      least = here
+    }
+  }
+
+  lowest
+}

@@ -44,6 +44,11 @@ pub fn Profile.first(self) -> Point { @points[0] }
 
 pub fn Profile.last(self) -> Point { @points[@points.size - 1] }
 
+// Whether the profile has an elevation all the way from one distance to the other.
+pub fn Profile.reaches(self, from: Centimetres, to: Centimetres) -> Bool {
+  @first().distance <= from and to <= @last().distance
+}
+
 // Adds a point at the end. Returns false, and adds nothing, unless it's beyond the last one.
 pub fn Profile.extend_to(edit self, point: Point) -> Bool {
   claim result == (point.distance > (old self).last().distance)

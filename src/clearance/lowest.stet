@@ -1,0 +1,101 @@
+// Finds the lowest place on a stretch. The sag, the bulge and the Fresnel zone all curve the same
+// way, so along a stretch the clearance can only fall and then rise, and bisection finds the turn.
+part of clearance
+
+data Spot { stretch: Stretch, place: Centimetres, clearance: Clearance }
+  where stretch.from <= place <= stretch.to
+
+fn Stretch.spot(self, place: Centimetres) -> Spot {
+  require @from <= place <= @to
+
+  Spot { stretch: self, place, clearance: @clearance(place) }
+}
+
+// The first place on a tie.
+fn Stretch.lowest(self) -> Spot {
+  if @is_rising(@from) { return @spot(@from) }
+  if not @is_rising(@to) { return @spot(@to) }
+  turn = boundary(@from, @to, place => @is_rising(place))
+  lower(@spot(turn - 1), @spot(turn))
+}
+
+// Given that `is_past` is false at `from` and true at `to`, returns a place where it becomes true.
+inline fn boundary(
+  from: Centimetres,
+  to: Centimetres,
+  is_past: fn(Centimetres) -> Bool,
+) -> Centimetres {
+  var before = from, after = to
+  while after - before > 1 {
+    middle = before + (after - before) / 2
+    if is_past(middle) { after = middle } else { before = middle }
+  }
+
+  after
+}
+
+// Whether the derivative of the clearance is 0 or more.
+fn Stretch.is_rising(self, place: Centimetres) -> Bool {
+  require @from <= place <= @to
+
+  (a, b) = @sides(place)
+  climb = i128(@span.end.elevation - @span.start.elevation) * @span.length()
+  slope = @combine(climb - i128(@span.sag) * 4 * (b - a), @incline.rise, b - a)
+  radio = @radio else return slope.sign() >= 0
+
+  // The zone's derivative is (b - a) × √(10,800 / (4 × a × b × MHZ × L)).
+  signed_square(slope)
+      .mul_int(4 * a * b)
+      .mul_int(radio.megahertz)
+      .mul_int(@span.length())
+      .compare(signed_square(@scale().mul_int(b - a)).mul_int(10_800))
+    >= 0
+}
+
+// Unlike a square, this keeps any two numbers in their order.
+fn signed_square(number: Integer) -> Integer { number.mul(number.abs()) }
+
+// Returns the first, unless the second's unrounded clearance is less.
+fn lower(first: Spot, second: Spot) -> Spot {
+  if first.clearance != second.clearance {
+    return if second.clearance < first.clearance { second } else { first }
+  }
+
+  if second.is_below(first) { second } else { first }
+}
+
+// Compares the unrounded clearances of two places on one span.
+fn Spot.is_below(self, other: Spot) -> Bool {
+  (scale, other_scale) = (@stretch.scale(), other.stretch.scale())
+  gap = @room().mul(other_scale).sub(other.room().mul(scale))
+  radio = @stretch.radio else return gap.sign() < 0
+
+  // Multiplying by MHZ × L as well leaves whole numbers under the zones' roots.
+  divisor = Integer.from_int(radio.megahertz).mul_int(@stretch.span.length())
+  scales = scale.mul(other_scale)
+  weight = scales.mul(scales).mul(divisor).mul_int(10_800)
+  is_below_roots(
+    gap.mul(divisor),
+    weight.mul_int(@side_product()),
+    weight.mul_int(other.side_product()),
+  )
+}
+
+fn Spot.room(self) -> Integer { @stretch.room(@place, 0) }
+
+fn Spot.side_product(self) -> Int {
+  (a, b) = @stretch.sides(@place)
+  a * b
+}
+
+// Whether gap < √first - √second.
+fn is_below_roots(gap: Integer, first: Integer, second: Integer) -> Bool {
+  // Move the gap to the side where it's positive, and square both sides. That leaves one root.
+  square = gap.mul(gap)
+  excess = first.sub(second)
+  if gap.sign() >= 0 {
+    square.mul(second).mul_int(4).compare(signed_square(excess.sub(square))) < 0
+  } else {
+    square.mul(first).mul_int(-4).compare(signed_square(excess.add(square))) < 0
+  }
+}
