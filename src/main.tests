@@ -105,13 +105,120 @@ test "a survey that can't be read stores nothing" with scenarios {
   })
 }
 
+const line_header = "distance_cm,elevation_cm,sag_cm\n"
+const row_columns = "from_cm,to_cm,least_cm,at_cm,verdict"
+const radio_link = "{line_header}45000,13700,0\n2100000,12700,0\n"
+
+// Starts with two revisions of the path "vale", and a line of two spans in wire.csv.
+fn with_vale(scene: fn()) {
+  first =
+    "0,10000\n20000,10000\n30000,10400\n45000,10900\n60000,10200\n1200000,11500\n2000000,10000"
+  second = "0,10000\n20000,10000\n30000,10400\n40000,11000\n44000,10700\n48000,11100\n60000,10200\n"
+    + "1200000,11500\n2100000,10000\n"
+  with_tool(() => {
+    expect run_command("db import vale -", input: "{header}{first}\n").stdout
+      == "stored revision 1 of vale: 7 samples\n"
+    expect run_command("db import vale -", input: "{header}{second}")
+      == printed("stored revision 2 of vale: 9 samples\n")
+    write_file("wire.csv", "{line_header}0,11600,800\n30000,11900,600\n60000,12000,0\n")
+    scene()
+  })
+}
+
+fn found_short(stdout: Str) -> CommandResult { CommandResult { exit_code: 6, stdout } }
+
+test "clearance has a row for each span, and exits with 6 if any is short" with scenarios {
+  with_vale(() => {
+    first = "{row_columns}\n0,30000,942,13594,ok\n"
+    expect run_command("db clearance vale wire.csv -r 1 --need 450")
+      == printed("{first}30000,60000,450,45000,ok\n")
+    expect run_command("db clearance vale wire.csv --revision 1 --need 451")
+      == found_short("{first}30000,60000,450,45000,short\n")
+    expect run_command("db clearance vale wire.csv") == printed("{first}30000,60000,284,48000,ok\n")
+  })
+}
+
+test "a radio link has to clear the earth's bulge and its Fresnel zone" with scenarios {
+  with_vale(() => {
+    expect run_command("db clearance vale - --radio 6000", input: radio_link)
+      == printed("{row_columns}\n45000,2100000,71,1200000,ok\n")
+    expect run_command("db clearance vale - --radio 6000 --earth 4247", input: radio_link)
+      == found_short("{row_columns}\n45000,2100000,-541,1200000,short\n")
+  })
+}
+
+test "the earth's radius is 8495 km unless it's given" with scenarios {
+  with_tool(() => {
+    expect run_command("db import sea -", input: "0,0\n100000000,0").exit_code == 0
+
+    // The bulge is 10^16 / (800,000 × 8495) = 1,471,453.8, and the zone is 0.52.
+    link = "{line_header}0,0,0\n100000000,0,0"
+    expect run_command("db clearance sea - --radio 1000000000000", input: link)
+      == found_short("{row_columns}\n0,100000000,-1471455,50000000,short\n")
+  })
+}
+
+test "a bad line, or one that goes beyond the survey, is refused" with scenarios {
+  with_vale(() => {
+    beyond = refusal(1, "the line goes beyond the survey, which runs from 0 to 2000000")
+    expect run_command("db clearance vale - -r 1 --radio 6000", input: radio_link) == beyond
+    for rows in ["-1,0,0\n5,0,0", "0,0,0\n5,0,0\n2000001,0,0"] {
+      expect run_command("db clearance vale - -r 1", input: "{line_header}{rows}") == beyond
+    }
+
+    expect run_command("db clearance vale -", input: "{line_header}0,0,0\n\n5,0,-1\n9,0,0")
+      == refusal(1, "line 4: a sag can't be negative")
+    expect run_command("db clearance vale -") == refusal(1, "a line needs at least two supports")
+    expect run_command("db clearance vale x.csv") == refusal(2, "\"x.csv\": no such file or folder")
+  })
+}
+
+test "clearance refuses a number that's out of range, and an earth with no radio" with scenarios {
+  with_vale(() => {
+    most = "999999999999999999"
+    for option in ["--need ", "--radio ", "--radio 1 --earth "] {
+      for number in ["-1", "1.5", "1e3", "1_0", "0x10", "ten", "1000000000000000000", "9{most}"] {
+        outcome = run_command("db clearance vale wire.csv {option}{number}")
+        expect outcome.exit_code == 2 and outcome.stdout == ""
+      }
+    }
+
+    for options in ["--radio 0", "--radio 1 --earth 0", "--earth 8495"] {
+      outcome = run_command("db clearance vale wire.csv {options}")
+      expect outcome.exit_code == 2 and outcome.stdout == ""
+    }
+
+    expect run_command("db clearance vale wire.csv --need 0{most}").exit_code == 6
+    expect run_command("db clearance vale wire.csv --radio {most} --earth {most}").exit_code == 0
+  })
+}
+
+test "clearance meets what's missing or damaged as show does" with scenarios {
+  with_vale(() => {
+    write_file("db/revisions/000001.samples", "0,0")
+    for (store, revision) in [
+      ("db", "dale"),
+      ("db", "vale -r 3"),
+      ("db", "vale -r 0"),
+      ("db", "vale -r 1"),
+      ("no", "vale"),
+    ] {
+      shown = run_command("{store} show {revision}")
+      expect shown.exit_code != 0 and run_command("{store} clearance {revision} wire.csv") == shown
+    }
+  })
+}
+
 test "no command but import changes the disk" with scenarios {
   with_store(() => {
+    write_file("line.csv", "{line_header}0,50,0\n40,50,0\n")
     before = main_host().edit_disk(disk => (disk.files, disk.folders))
     for store in ["db", "other", "hill.csv"] {
       for query in ["list", "show hill", "show hill -t 5", "show dale", "diff hill 1 2", "check"] {
         _ = run_command("{store} {query}")
       }
+
+      _ = run_command("{store} clearance hill line.csv --need {each(0, 99)}")
     }
 
     expect main_host().edit_disk(disk => (disk.files, disk.folders)) == before

@@ -44,6 +44,9 @@ expect_exit 1 "$PROGRAM" db show nowhere
 expect_exit 2 "$PROGRAM" db import " " 1.csv
 expect_exit 2 "$PROGRAM" db import ridge missing.csv
 if [ -c /dev/full ]; then expect_exit 5 "$PROGRAM" db list > /dev/full; fi
+printf 'distance_cm,elevation_cm,sag_cm\n0,0,0\n50,0,0\n' > buried.csv
+expect_exit 6 "$PROGRAM" db clearance ridge buried.csv
+if [ -c /dev/full ]; then expect_exit 5 "$PROGRAM" db clearance ridge buried.csv > /dev/full; fi
 echo damage >> db/revisions/000003.samples
 expect_exit 3 "$PROGRAM" db check
 grep -q 'revision 3 of ridge is damaged' err

@@ -32,3 +32,23 @@ fn least_between(
 
   Least { place: lowest.place, clearance: lowest.clearance }
 }
+
+pub type Need = Int where 0 <= it <= max_centimetres
+
+// Some places on one span, including both ends, and whether any of them is short.
+pub data Row { from: Centimetres, to: Centimetres, least: Least, is_short: Bool }
+
+pub fn covers(ground: Profile, spans: [Span]) -> Bool {
+  spans.all(span => ground.reaches(span.start.distance, span.end.distance))
+}
+
+// Returns a row for each span.
+pub fn rows_for(spans: [Span], radio: Radio?, ground: Profile, need: Need) -> List<Row> {
+  require covers(ground, spans)
+
+  spans.map(span => {
+    (from, to) = (span.start.distance, span.end.distance)
+    least = least_between(span, radio, ground, from, to)
+    Row { from, to, least, is_short: least.clearance < need }
+  })
+}

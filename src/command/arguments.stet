@@ -1,8 +1,10 @@
 // The command line. The comments on these types are its help.
 pub module
 
+import clearance { Need }
 import cli
 import simplify { Tolerance }
+import clearance/line { Positive }
 import formats/catalog { PathName }
 
 // Keeps revisions of surveyed terrain profiles, and simplifies them without going below the ground.
@@ -16,17 +18,30 @@ pub type Command =
   | add(path: PathName, file: cli.FileOrDash)
   | show(path: PathName, Show)                     // print a revision as CSV
   | diff(path: PathName, before: Int, after: Int)  // list the changes between two revisions
-  | list(path: PathName?)                          // list the revisions of one path, or of all
-  | check                                          // read every revision, and report any damage
+  // check a line's clearance, given its supports in a CSV file, or - for standard input
+  | clearance(path: PathName, file: cli.FileOrDash, Clearance)
+  | list(path: PathName?)  // list the revisions of one path, or of all
+  | check                  // read every revision, and report any damage
 
 pub data Show {
   revision: Int?,         // which revision, if not the latest
   tolerance: Tolerance?,  // simplify it, staying at most this far above the ground
 }
 
+pub data Clearance {
+  revision: Int?,    // which revision, if not the latest
+  need: Need = 0,    // a place with less clearance than this is short
+  radio: Positive?,  // check a radio link at this frequency
+  earth: Positive?,  // the earth's effective radius for a radio link, if not 8495
+} where earth is none or radio is not none, "--earth needs --radio"
+
 pub Arguments is cli.Cli { store as "STORE", command as "COMMAND" }
 pub Command is cli.Cli { add as "import" }
 
 pub Show is cli.Cli {
   revision as "-r --revision N", tolerance as "-t --tolerance CM"
+}
+
+pub Clearance is cli.Cli {
+  revision as "-r --revision N", need as "--need CM", radio as "--radio MHZ", earth as "--earth KM"
 }

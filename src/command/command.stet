@@ -1,16 +1,22 @@
 // Carries out a command, prints what it has to say, and chooses the exit code.
 pub module
 
+import clearance
 import csv
 import geometry { Profile }
 import io
 import simplify { simplify }
 import storage { Store, StoreError }
+import clearance/line { Radio }
 import formats/catalog { Entry, PathName }
 import formats/changes_csv
+import formats/clearance_csv
+import formats/line_csv
 import formats/profile_csv
 import geometry/changes
-import ./arguments { Command, Show }
+import ./arguments { Clearance, Command, Show }
+
+const usual_earth_radius_km = 8495
 
 table Status  | exit_code: u8 {
   refused     | 1
@@ -18,7 +24,11 @@ table Status  | exit_code: u8 {
   damaged     | 3
   unconfirmed | 4
   output_lost | 5
+  short       | 6
 }
+
+// What a command has to print, and whether it found a place with too little clearance.
+data Answer { output: Text, is_short: Bool = false }
 
 type NotFound = path(Text) | revision(path: Text, revision: Int, latest: Size)
 
@@ -31,6 +41,8 @@ NotFound is Shown {
     }
   }
 }
+
+type BeyondSurvey { first: Int, last: Int }
 
 type CheckFailed { bad_count: Int, total: Size, found_damage: Bool }
 
@@ -100,12 +112,18 @@ pub fn run(folder: Path, command: Command) -> u8 {
   claim if result == 0 and command is :add(_, _) { storage.add_revision returned _ }
 
   // A command that's refused, or finds damage, prints nothing that could be taken for an answer.
-  claim result == 0 or result == Status.output_lost.exit_code or io.printed() == "".bytes
+  claim result == 0
+    or result == Status.output_lost.exit_code
+    or (result == Status.short.exit_code and command is :clearance(_, _, _))
+    or io.printed() == "".bytes
 
-  output = output_of(folder, command) catch failure {
+  answer = answer_to(folder, command) catch failure {
     return match failure {
       NotFound(e) => report(:refused, "{e}")
       profile_csv.ParseError(e) => report(:refused, "{e}")
+      line_csv.LineError(e) => report(:refused, "{e}")
+      BeyondSurvey(e) =>
+        report(:refused, "the line goes beyond the survey, which runs from {e.first} to {e.last}")
       StoreError(e) => report(status_of(e), "{e}")
       CheckFailed(e) => report(
         if e.found_damage { :damaged } else { :failed },
@@ -115,11 +133,11 @@ pub fn run(folder: Path, command: Command) -> u8 {
     }
   }
 
-  io.with_stdout(print => print(output)) catch e {
+  io.with_stdout(print => print(answer.output)) catch e {
     return report(:output_lost, "the command finished, but its output was lost: {e}")
   }
 
-  0
+  if answer.is_short { Status.short.exit_code } else { 0 }
 }
 
 fn report(status: Status, message: LogLine) -> u8 {
@@ -135,14 +153,18 @@ fn status_of(e: StoreError) -> Status {
   }
 }
 
-fn output_of(folder: Path, command: Command) -> Text {
-  match command {
+fn answer_to(folder: Path, command: Command) -> Answer {
+  output = match command {
     :add(path, file) => add(folder, path, file.path())
     :show(path, options) => show(storage.open(folder), path, options)
     :diff(path, before, after) => diff(storage.open(folder), path, before, after)
+    :clearance(path, file, options) =>
+      return check_line(storage.open(folder), path, file.path(), options)
     :list(path) => list(storage.open(folder), path)
     :check => check(storage.open(folder))
   }
+
+  Answer { output }
 }
 
 fn add(folder: Path, path: PathName, file: Path?) -> Text {
@@ -165,6 +187,21 @@ fn diff(store: Store, path: PathName, before: Int, after: Int) -> Text {
   claim fails == (find failed _ or Store.load failed _)
 
   changes_csv.render(store.load(find(store, path, before)), store.load(find(store, path, after)))
+}
+
+fn check_line(store: Store, path: PathName, file: Path?, options: Clearance) -> Answer {
+  ground = store.load(find(store, path, options.revision))
+  spans = line_csv.parse(io.reader_or_stdin(file).read_all())
+  if not clearance.covers(ground, spans) {
+    fail BeyondSurvey { first: ground.first().distance, last: ground.last().distance }
+  }
+
+  rows = clearance.rows_for(spans, radio_of(options), ground, options.need)
+  Answer { output: clearance_csv.render(rows), is_short: rows.any(row => row.is_short) }
+}
+
+fn radio_of(options: Clearance) -> Radio? {
+  Radio { megahertz: try options.radio, earth_radius_km: options.earth else usual_earth_radius_km }
 }
 
 // With no revision, this finds the latest.
