@@ -147,6 +147,27 @@ test "a radio link has to clear the earth's bulge and its Fresnel zone" with sce
   })
 }
 
+test "breaches are the runs of short places, each with its own least" with scenarios {
+  with_vale(() => {
+    expect run_command("db clearance vale wire.csv --need 450 --breaches")
+      == found_short("{row_columns}\n39412,40923,400,40000,short\n46066,49679,284,48000,short\n")
+    expect run_command("db clearance vale wire.csv --need 284 --breaches")
+      == printed("{row_columns}\n")
+    expect run_command(
+      "db clearance vale - --radio 6000 --earth 4247 --breaches",
+      input: radio_link,
+    ) == found_short("{row_columns}\n886521,1464846,-541,1200000,short\n")
+  })
+}
+
+test "a short support is in a breach of each of its spans" with scenarios {
+  with_store(() => {
+    line = "{line_header}0,100,0\n20,39,0\n40,100,0"
+    expect run_command("db clearance hill - -r 1 --breaches", input: line)
+      == found_short("{row_columns}\n20,20,-1,20,short\n20,20,-1,20,short\n")
+  })
+}
+
 test "the earth's radius is 8495 km unless it's given" with scenarios {
   with_tool(() => {
     expect run_command("db import sea -", input: "0,0\n100000000,0").exit_code == 0

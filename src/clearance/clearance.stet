@@ -1,7 +1,7 @@
 // Finds how close a span comes to the ground.
 pub module
 
-part stretch, lowest
+part stretch, lowest, breaches
 
 import big { Integer }
 import geometry { Centimetres, Point, Profile, max_centimetres }
@@ -42,13 +42,27 @@ pub fn covers(ground: Profile, spans: [Span]) -> Bool {
   spans.all(span => ground.reaches(span.start.distance, span.end.distance))
 }
 
-// Returns a row for each span.
-pub fn rows_for(spans: [Span], radio: Radio?, ground: Profile, need: Need) -> List<Row> {
+// What a line is checked against, and whether its rows are breaches or whole spans.
+pub data Check { radio: Radio?, need: Need, lists_breaches: Bool }
+
+pub fn rows_for(spans: [Span], ground: Profile, check: Check) -> List<Row> {
   require covers(ground, spans)
 
-  spans.map(span => {
-    (from, to) = (span.start.distance, span.end.distance)
-    least = least_between(span, radio, ground, from, to)
-    Row { from, to, least, is_short: least.clearance < need }
+  spans.flat_map(span => span_rows(span, ground, check))
+}
+
+fn span_rows(span: Span, ground: Profile, check: Check) -> List<Row> {
+  require ground.reaches(span.start.distance, span.end.distance)
+
+  extents: List<Extent> = if check.lists_breaches {
+    breaches_of(span, check.radio, ground, check.need)
+  } else {
+    [Extent { from: span.start.distance, to: span.end.distance }]
+  }
+
+  extents.map(extent => {
+    Extent { from, to } = extent
+    least = least_between(span, check.radio, ground, from, to)
+    Row { from, to, least, is_short: least.clearance < check.need }
   })
 }

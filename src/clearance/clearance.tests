@@ -103,3 +103,46 @@ test "a difference of roots is compared exactly" {
     }
   }
 }
+
+fn model_breaches(scene: Scene, need: Need) -> List<Row> {
+  Scene { span, radio, ground } = scene
+  var rows = List<Row>(), from = span.start.distance
+  for place in span.start.distance..=span.end.distance + 1 {
+    if place <= span.end.distance and model.clearance(span, radio, ground, place) < need {
+      continue
+    }
+
+    to = place - 1
+    if from <= to {
+      rows.push(Row { from, to, least: model_least(scene, from, to), is_short: true })
+    }
+
+    from = place + 1
+  }
+
+  rows
+}
+
+fn breach_rows(scene: Scene, need: Need) -> List<Row> {
+  rows_for([scene.span], scene.ground, Check { radio: scene.radio, need, lists_breaches: true })
+}
+
+test "the breaches are what a look at every place finds" (sketch: Sketch, need: model.Height) {
+  scene = sketch.scene()
+  expect breach_rows(scene, need.abs()) == model_breaches(scene, need.abs())
+}
+
+test "at the limits of every number, a breach ends where the places stop being short" {
+  scene = each_extreme_scene()
+  Scene { span, radio, ground } = scene
+  need = each(0, max_centimetres)
+  rows = breach_rows(scene, need)
+  least = least_between(span, radio, ground, span.start.distance, span.end.distance)
+  expect rows.map(row => row.least) == if least.clearance < need { [least] } else { [] }
+  for row in rows {
+    for place in [row.from - 1, row.from, row.to, row.to + 1] {
+      if not (span.start.distance <= place <= span.end.distance) { continue }
+      expect (model.clearance(span, radio, ground, place) < need) == (row.from <= place <= row.to)
+    }
+  }
+}

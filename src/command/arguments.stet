@@ -33,6 +33,7 @@ pub data Clearance {
   need: Need = 0,    // a place with less clearance than this is short
   radio: Positive?,  // check a radio link at this frequency
   earth: Positive?,  // the earth's effective radius for a radio link, if not 8495
+  breaches: Bool,    // list each run of short places, and not each span
 } where earth is none or radio is not none, "--earth needs --radio"
 
 pub Arguments is cli.Cli { store as "STORE", command as "COMMAND" }

@@ -196,8 +196,12 @@ fn check_line(store: Store, path: PathName, file: Path?, options: Clearance) -> 
     fail BeyondSurvey { first: ground.first().distance, last: ground.last().distance }
   }
 
-  rows = clearance.rows_for(spans, radio_of(options), ground, options.need)
+  rows = clearance.rows_for(spans, ground, check_of(options))
   Answer { output: clearance_csv.render(rows), is_short: rows.any(row => row.is_short) }
+}
+
+fn check_of(options: Clearance) -> clearance.Check {
+  clearance.Check { radio: radio_of(options), need: options.need, lists_breaches: options.breaches }
 }
 
 fn radio_of(options: Clearance) -> Radio? {
