@@ -168,6 +168,32 @@ test "a short support is in a breach of each of its spans" with scenarios {
   })
 }
 
+test "since adds each row's least over another revision, if that covers the row" with scenarios {
+  with_vale(() => {
+    columns = "{row_columns},was_cm\n"
+    expect run_command("db clearance vale wire.csv --need 450 --since 1")
+      == found_short("{columns}0,30000,942,13594,ok,942\n30000,60000,284,48000,short,450\n")
+    expect run_command("db clearance vale wire.csv --need 450 --breaches --since 1")
+      == found_short("{columns}39412,40923,400,40000,short,616\n46066,49679,284,48000,short,506\n")
+    expect run_command("db clearance vale - --radio 6000 --since 1", input: radio_link)
+      == printed("{columns}45000,2100000,71,1200000,ok,\n")
+    expect run_command("db clearance vale wire.csv --need 450 -r 1 --since 2")
+      == printed("{columns}0,30000,942,13594,ok,942\n30000,60000,450,45000,ok,284\n")
+    expect run_command("db clearance vale wire.csv --breaches --since 2") == printed(columns)
+  })
+}
+
+test "a revision of one sample covers a breach at just that distance" with scenarios {
+  with_store(() => {
+    expect run_command("db import hill -", input: "20,35").exit_code == 0
+    line = "{line_header}0,39,0\n40,39,0"
+    expect run_command("db clearance hill - -r 1 --breaches --since 3", input: line)
+      == found_short("{row_columns},was_cm\n20,20,-1,20,short,4\n")
+    expect run_command("db clearance hill - -r 1 --breaches --since 3 --need 1", input: line)
+      == found_short("{row_columns},was_cm\n19,21,-1,20,short,\n")
+  })
+}
+
 test "the earth's radius is 8495 km unless it's given" with scenarios {
   with_tool(() => {
     expect run_command("db import sea -", input: "0,0\n100000000,0").exit_code == 0
@@ -226,6 +252,11 @@ test "clearance meets what's missing or damaged as show does" with scenarios {
     ] {
       shown = run_command("{store} show {revision}")
       expect shown.exit_code != 0 and run_command("{store} clearance {revision} wire.csv") == shown
+    }
+
+    for revision in [3, 0, -1, 1] {
+      expect run_command("db clearance vale wire.csv --breaches --since {revision}")
+        == run_command("db show vale -r {revision}")
     }
   })
 }

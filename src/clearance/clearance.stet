@@ -36,7 +36,13 @@ fn least_between(
 pub type Need = Int where 0 <= it <= max_centimetres
 
 // Some places on one span, including both ends, and whether any of them is short.
-pub data Row { from: Centimetres, to: Centimetres, least: Least, is_short: Bool }
+pub data Row {
+  from: Centimetres,
+  to: Centimetres,
+  least: Least,
+  is_short: Bool,
+  was: Clearance? = none,  // the least over the earlier survey, if there's one that covers the row
+}
 
 pub fn covers(ground: Profile, spans: [Span]) -> Bool {
   spans.all(span => ground.reaches(span.start.distance, span.end.distance))
@@ -45,13 +51,13 @@ pub fn covers(ground: Profile, spans: [Span]) -> Bool {
 // What a line is checked against, and whether its rows are breaches or whole spans.
 pub data Check { radio: Radio?, need: Need, lists_breaches: Bool }
 
-pub fn rows_for(spans: [Span], ground: Profile, check: Check) -> List<Row> {
+pub fn rows_for(spans: [Span], ground: Profile, earlier: Profile?, check: Check) -> List<Row> {
   require covers(ground, spans)
 
-  spans.flat_map(span => span_rows(span, ground, check))
+  spans.flat_map(span => span_rows(span, ground, earlier, check))
 }
 
-fn span_rows(span: Span, ground: Profile, check: Check) -> List<Row> {
+fn span_rows(span: Span, ground: Profile, earlier: Profile?, check: Check) -> List<Row> {
   require ground.reaches(span.start.distance, span.end.distance)
 
   extents: List<Extent> = if check.lists_breaches {
@@ -63,6 +69,12 @@ fn span_rows(span: Span, ground: Profile, check: Check) -> List<Row> {
   extents.map(extent => {
     Extent { from, to } = extent
     least = least_between(span, check.radio, ground, from, to)
-    Row { from, to, least, is_short: least.clearance < check.need }
+    was: Clearance? = if earlier is some(survey) and survey.reaches(from, to) {
+      least_between(span, check.radio, survey, from, to).clearance
+    } else {
+      none
+    }
+
+    Row { from, to, least, is_short: least.clearance < check.need, was }
   })
 }

@@ -124,7 +124,11 @@ fn model_breaches(scene: Scene, need: Need) -> List<Row> {
 }
 
 fn breach_rows(scene: Scene, need: Need) -> List<Row> {
-  rows_for([scene.span], scene.ground, Check { radio: scene.radio, need, lists_breaches: true })
+  rows_for([scene.span], scene.ground, none, Check {
+    radio: scene.radio,
+    need,
+    lists_breaches: true,
+  })
 }
 
 test "the breaches are what a look at every place finds" (sketch: Sketch, need: model.Height) {
@@ -145,4 +149,24 @@ test "at the limits of every number, a breach ends where the places stop being s
       expect (model.clearance(span, radio, ground, place) < need) == (row.from <= place <= row.to)
     }
   }
+}
+
+test "an earlier survey adds its least to each row that it covers, and changes nothing else" (
+  now: Sketch,
+  before: Sketch,
+  need: model.Height,
+  lists_breaches: Bool,
+) {
+  Scene { span, radio, ground } = now.scene()
+  earlier = before.scene().ground
+  check = Check { radio, need: need.abs(), lists_breaches }
+  expected = rows_for([span], ground, none, check).map(row => {
+    if row.from < earlier.first().distance or row.to > earlier.last().distance { return row }
+    Row {
+      ..row,
+      was: model_least(Scene { span, radio, ground: earlier }, row.from, row.to).clearance,
+    }
+  })
+
+  expect rows_for([span], ground, earlier, check) == expected
 }

@@ -34,6 +34,7 @@ pub data Clearance {
   radio: Positive?,  // check a radio link at this frequency
   earth: Positive?,  // the earth's effective radius for a radio link, if not 8495
   breaches: Bool,    // list each run of short places, and not each span
+  since: Int?,       // also show each row's least clearance over this revision
 } where earth is none or radio is not none, "--earth needs --radio"
 
 pub Arguments is cli.Cli { store as "STORE", command as "COMMAND" }
@@ -44,5 +45,9 @@ pub Show is cli.Cli {
 }
 
 pub Clearance is cli.Cli {
-  revision as "-r --revision N", need as "--need CM", radio as "--radio MHZ", earth as "--earth KM"
+  revision as "-r --revision N",
+  need as "--need CM",
+  radio as "--radio MHZ",
+  earth as "--earth KM",
+  since as "--since N"
 }

@@ -191,13 +191,17 @@ fn diff(store: Store, path: PathName, before: Int, after: Int) -> Text {
 
 fn check_line(store: Store, path: PathName, file: Path?, options: Clearance) -> Answer {
   ground = store.load(find(store, path, options.revision))
+  earlier = options.since.map(revision => store.load(find(store, path, revision)))
   spans = line_csv.parse(io.reader_or_stdin(file).read_all())
   if not clearance.covers(ground, spans) {
     fail BeyondSurvey { first: ground.first().distance, last: ground.last().distance }
   }
 
-  rows = clearance.rows_for(spans, ground, check_of(options))
-  Answer { output: clearance_csv.render(rows), is_short: rows.any(row => row.is_short) }
+  rows = clearance.rows_for(spans, ground, earlier, check_of(options))
+  Answer {
+    output: clearance_csv.render(rows, options.since is not none),
+    is_short: rows.any(row => row.is_short),
+  }
 }
 
 fn check_of(options: Clearance) -> clearance.Check {

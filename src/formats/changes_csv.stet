@@ -55,6 +55,6 @@ fn kind_of(change: Change) -> Str {
   if after > before { "raised" } else { "lowered" }
 }
 
-fn cell(number: Int?) -> Text {
+internal fn cell(number: Int?) -> Text {
   if number is some(known) { "{known}" } else { "" }
 }
