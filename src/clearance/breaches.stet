@@ -32,13 +32,26 @@ fn Stretch.breach(self, need: Need) -> Extent? {
   ends_short = not @clears(@to, need)
   inside = if starts_short { @from } else if ends_short { @to } else { try @short_dip(need) }
   Extent {
-    from: if starts_short {
-      @from
-    } else {
-      boundary(@from, inside, place => not @clears(place, need))
-    },
-    to: if ends_short { @to } else { boundary(inside, @to, place => @clears(place, need)) - 1 },
+    from: if starts_short { @from } else { @crossing(@from, inside, need, becomes_clear: false) },
+    to: if ends_short { @to } else { @crossing(inside, @to, need, becomes_clear: true) - 1 },
   }
+}
+
+// Given a short place and a clear one, in either order, returns the first place of the second kind.
+fn Stretch.crossing(
+  self,
+  from: Centimetres,
+  to: Centimetres,
+  need: Need,
+  becomes_clear: Bool,
+) -> Centimetres {
+  curve = @curve()
+  boundary(
+    from,
+    to,
+    place => curve.clears(place, need) == becomes_clear,
+    place => @clears(place, need) == becomes_clear,
+  )
 }
 
 // The lowest place, if it's short.

@@ -1,7 +1,7 @@
 // Finds how close a span comes to the ground.
 pub module
 
-part stretch, lowest, breaches
+part stretch, search, lowest, breaches
 
 import big { Integer }
 import geometry { Centimetres, Point, Profile, max_centimetres }

@@ -170,3 +170,23 @@ test "an earlier survey adds its least to each row that it covers, and changes n
 
   expect rows_for([span], ground, earlier, check) == expected
 }
+
+type Position = Int where 1 <= it <= 40
+
+test "a boundary is found wherever it was guessed to be" (actual: Position, guessed: Position) {
+  expect boundary(0, 40, place => place >= guessed, place => place >= actual) == actual
+}
+
+test "the guesses are right at ordinary sizes, so that long spans are quick" {
+  span = Span { start: point(45_000, 13_700), end: point(2_100_000, 12_700), sag: 300 }
+  radio = each(none, some(Radio { megahertz: 6000, earth_radius_km: 4247 }))
+  ground = profile([point(0, 10_000), point(3_000_000, 11_500)])
+  stretch = stretch_from(span, radio, ground, 45_000, 2_100_000)
+  curve = stretch.curve()
+  lowest = stretch.lowest()
+  expect curve.is_rising(lowest.place + 1) and not curve.is_rising(lowest.place - 1)
+
+  need = lowest.clearance + 5
+  breach = stretch.breach(need) else panic("its lowest place is short")
+  expect curve.clears(breach.from - 1, need) and not curve.clears(breach.from, need)
+}

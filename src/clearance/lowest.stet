@@ -15,23 +15,9 @@ fn Stretch.spot(self, place: Centimetres) -> Spot {
 fn Stretch.lowest(self) -> Spot {
   if @is_rising(@from) { return @spot(@from) }
   if not @is_rising(@to) { return @spot(@to) }
-  turn = boundary(@from, @to, place => @is_rising(place))
+  curve = @curve()
+  turn = boundary(@from, @to, place => curve.is_rising(place), place => @is_rising(place))
   lower(@spot(turn - 1), @spot(turn))
-}
-
-// Given that `is_past` is false at `from` and true at `to`, returns a place where it becomes true.
-inline fn boundary(
-  from: Centimetres,
-  to: Centimetres,
-  is_past: fn(Centimetres) -> Bool,
-) -> Centimetres {
-  var before = from, after = to
-  while after - before > 1 {
-    middle = before + (after - before) / 2
-    if is_past(middle) { after = middle } else { before = middle }
-  }
-
-  after
 }
 
 // Whether the derivative of the clearance is 0 or more.

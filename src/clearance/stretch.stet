@@ -50,12 +50,18 @@ fn Stretch.combine(self, wire: i128, ground: i128, bulge: Int) -> Integer {
   flat =
     Integer.from_i128(wire).mul_int(@incline.run).sub(Integer.from_i128(ground).mul_int(square))
   radio = @radio else return flat
-  flat.mul(Integer.from_i128(i128(radio.earth_radius_km) * 200_000))
+  flat
+    .mul_int(radio.earth_radius_km)
+    .mul_int(200_000)
     .sub(Integer.from_i128(i128(square) * @incline.run).mul_int(bulge))
 }
 
 // What a centimetre is in the units of `combine`.
-fn Stretch.scale(self) -> Integer { @combine(@span.length() * @span.length(), 0, 0) }
+fn Stretch.scale(self) -> Integer {
+  flat = Integer.from_i128(i128(@span.length() * @span.length()) * @incline.run)
+  radio = @radio else return flat
+  flat.mul_int(radio.earth_radius_km).mul_int(200_000)
+}
 
 // How far the clearance exceeds this height, before the Fresnel zone, in the units of `combine`.
 fn Stretch.room(self, place: Centimetres, height: Clearance) -> Integer {
