@@ -1,11 +1,11 @@
 // Finds how close a span comes to the ground.
 pub module
 
-part stretch, search, lowest, breaches
+part rules, stretch, stretch_proofs, search, lowest, breaches
 
 import big { Integer }
 import geometry { Centimetres, Point, Profile, max_centimetres }
-import ./line { Radio, Span }
+import ./line { Radio, Span, max_span }
 
 // A wire's elevation, less its sag and the ground, is within three times the range of one of them.
 pub type Clearance = Int where -4 * max_centimetres <= it <= 4 * max_centimetres

@@ -11,7 +11,9 @@ pub type Sag = Int where 0 <= it <= max_centimetres
 pub data Span { start: Point, end: Point, sag: Sag }
   where start.distance < end.distance, end.distance - start.distance <= max_span
 
-pub fn Span.length(self) -> Int { @end.distance - @start.distance }
+pub type Length = Int where 1 <= it <= max_span
+
+pub fn Span.length(self) -> Length { @end.distance - @start.distance }
 
 pub type Positive = Int where 1 <= it <= 999_999_999_999_999_999
 

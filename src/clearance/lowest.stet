@@ -27,7 +27,7 @@ fn Stretch.is_rising(self, place: Centimetres) -> Bool {
   (a, b) = @sides(place)
   climb = i128(@span.end.elevation - @span.start.elevation) * @span.length()
   slope = @combine(climb - i128(@span.sag) * 4 * (b - a), @incline.rise, b - a)
-  radio = @radio else return slope.sign() >= 0
+  radio = @radio else return not is_negative(slope)
 
   // The zone's derivative is (b - a) × √(10,800 / (4 × a × b × MHZ × L)).
   signed_square(slope)
@@ -54,7 +54,7 @@ fn lower(first: Spot, second: Spot) -> Spot {
 fn Spot.is_below(self, other: Spot) -> Bool {
   (scale, other_scale) = (@stretch.scale(), other.stretch.scale())
   gap = @room().mul(other_scale).sub(other.room().mul(scale))
-  radio = @stretch.radio else return gap.sign() < 0
+  radio = @stretch.radio else return is_negative(gap)
 
   // Multiplying by MHZ × L as well leaves whole numbers under the zones' roots.
   divisor = Integer.from_int(radio.megahertz).mul_int(@stretch.span.length())
@@ -79,7 +79,7 @@ fn is_below_roots(gap: Integer, first: Integer, second: Integer) -> Bool {
   // Move the gap to the side where it's positive, and square both sides. That leaves one root.
   square = gap.mul(gap)
   excess = first.sub(second)
-  if gap.sign() >= 0 {
+  if not is_negative(gap) {
     square.mul(second).mul_int(4).compare(signed_square(excess.sub(square))) < 0
   } else {
     square.mul(first).mul_int(-4).compare(signed_square(excess.add(square))) < 0

@@ -8,7 +8,12 @@ type Rise = Int where -2 * max_centimetres <= it <= 2 * max_centimetres
 type Run = Int where 1 <= it <= 2 * max_centimetres
 
 fn incline_at(ground: Profile, distance: Centimetres) -> Incline {
-  require ground.first().distance <= distance
+  require ground.reaches(distance, distance)
+
+  claim result.sample.distance <= distance < result.sample.distance + result.run
+  claim every place in distance..result.sample.distance + result.run {
+    ground_at(ground.points, place) == result.elevation_at(place)
+  }
 
   index = ground.points.partition_point(point => point.distance <= distance)
   sample = ground.points[index - 1]
@@ -32,20 +37,29 @@ fn stretch_from(
   from: Centimetres,
   limit: Centimetres,
 ) -> Stretch {
-  require span.start.distance <= from <= limit <= span.end.distance, ground.first().distance <= from
+  require span.start.distance <= from <= limit <= span.end.distance, ground.reaches(from, limit)
+
+  claim result.span == span and result.radio == radio and result.from == from and result.to <= limit
+  claim result.lies_on(ground)
 
   incline = incline_at(ground, from)
   Stretch { span, radio, incline, from, to: min(limit, incline.sample.distance + incline.run - 1) }
 }
 
+type Side = Int where 0 <= it <= max_span
+
 // The distances from this place to the two supports.
-fn Stretch.sides(self, place: Centimetres) -> (Int, Int) {
+fn Stretch.sides(self, place: Centimetres) -> (Side, Side) {
+  require @from <= place <= @to
+
   (place - @span.start.distance, @span.end.distance - place)
 }
 
 // Returns wire / L² - ground / run - bulge / (200,000 × KM), multiplied by those three divisors.
 // There's no bulge without a radio.
 fn Stretch.combine(self, wire: i128, ground: i128, bulge: Int) -> Integer {
+  claim result.value() == @combined(wire, ground, bulge)
+
   square = @span.length() * @span.length()
   flat =
     Integer.from_i128(wire).mul_int(@incline.run).sub(Integer.from_i128(ground).mul_int(square))
@@ -58,19 +72,33 @@ fn Stretch.combine(self, wire: i128, ground: i128, bulge: Int) -> Integer {
 
 // What a centimetre is in the units of `combine`.
 fn Stretch.scale(self) -> Integer {
+  claim result.value() == @exact_scale()
+
   flat = Integer.from_i128(i128(@span.length() * @span.length()) * @incline.run)
   radio = @radio else return flat
   flat.mul_int(radio.earth_radius_km).mul_int(200_000)
+}
+
+// How far the wire is above this height, times L².
+fn wire_above(span: Span, a: Side, b: Side, height: Clearance) -> i128 {
+  claim result
+    == ((span.start.elevation - height) * b + (span.end.elevation - height) * a) * (a + b)
+      - span.sag * 4 * (a * b)
+
+  i128(span.start.elevation - height) * (b * (a + b))
+    + i128(span.end.elevation - height) * (a * (a + b))
+    - i128(span.sag * 4) * (a * b)
 }
 
 // How far the clearance exceeds this height, before the Fresnel zone, in the units of `combine`.
 fn Stretch.room(self, place: Centimetres, height: Clearance) -> Integer {
   require @from <= place <= @to
 
+  claim result.value() == @exact_room(place, height)
+
   (a, b) = @sides(place)
-  chord = i128(@span.start.elevation - height) * b + i128(@span.end.elevation - height) * a
   @combine(
-    chord * @span.length() - i128(@span.sag) * 4 * (a * b),
+    wire_above(@span, a, b, height),
     i128(@incline.sample.elevation) * @incline.run
       + i128(@incline.rise) * (place - @incline.sample.distance),
     a * b,
@@ -81,11 +109,19 @@ fn Stretch.room(self, place: Centimetres, height: Clearance) -> Integer {
 fn Stretch.clears(self, place: Centimetres, height: Clearance) -> Bool {
   require @from <= place <= @to
 
+  claim result == @is_clear(place, height)
+
+  proof clear_by_room(self, place, height)
   room = @room(place, height)
-  if room.sign() < 0 { return false }
+  if is_negative(room) { return false }
   radio = @radio else return true
   (a, b) = @sides(place)
   scale = @scale()
+  prove @zone_divisor() == radio.megahertz * @length() and @side_product(place) == a * b
+  prove @zone_weight() == scale.value() * scale.value() * 10_800
+  prove @is_clear(place, height)
+    == (room.value() * room.value() * radio.megahertz * @length()
+      >= scale.value() * scale.value() * 10_800 * (a * b))
   room.mul(room)
       .mul_int(radio.megahertz)
       .mul_int(@span.length())
@@ -97,17 +133,31 @@ fn Stretch.clears(self, place: Centimetres, height: Clearance) -> Bool {
 fn Stretch.clearance(self, place: Centimetres) -> Clearance {
   require @from <= place <= @to
 
+  claim @is_clear(place, result) and not @is_clear(place, result + 1)
+
   division = @room(place, 0).div_rem_floor(@scale()) else panic("the scale is positive")
   whole = division.quotient.to_int() else panic("a clearance fits in an Int")
+  proof room_by_height(self, place, whole)
+  proof room_by_height(self, place, whole + 1)
+  prove whole * @exact_scale() <= @exact_room(place, 0) < (whole + 1) * @exact_scale()
+  proof clear_by_room(self, place, whole)
+  proof clear_by_room(self, place, whole + 1)
   radio = @radio else return to_clearance(whole)
 
   // With both parts rounded down, their difference is right or a centimetre too high.
   (a, b) = @sides(place)
   zone = Int(i128(a * b) * 10_800 / (i128(radio.megahertz) * @span.length())).isqrt()
+  proof estimate_is_close(self, place, whole, zone)
   estimate = to_clearance(i128(whole) - zone)
   if @clears(place, estimate) { estimate } else { to_clearance(estimate - 1) }
 }
 
 fn to_clearance(height: i128) -> Clearance {
   Clearance.of(height) else panic("a clearance is within four times the range of an elevation")
+}
+
+fn is_negative(number: Integer) -> Bool {
+  claim result == (number.value() < 0)
+
+  number.compare(Integer.from_int(0)) < 0
 }

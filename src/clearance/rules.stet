@@ -1,0 +1,57 @@
+// What clearance means, for the claims. These share no arithmetic with the code.
+part of clearance
+
+// The bottom is always positive.
+spec data Fraction { top: Int, bottom: Int }
+
+spec fn Fraction.minus(self, other: Fraction) -> Fraction {
+  Fraction { top: @top * other.bottom - other.top * @bottom, bottom: @bottom * other.bottom }
+}
+
+// Whether it's at least the square root of `square`.
+spec fn Fraction.reaches_root(self, square: Fraction) -> Bool {
+  @top >= 0 and @top * @top * square.bottom >= square.top * @bottom * @bottom
+}
+
+// The unrounded elevation of the ground, which runs straight between its samples.
+spec fn ground_at(samples: [Point], place: Int) -> Fraction {
+  index = samples.find_last_where(sample => sample.distance <= place) else 0
+  before = samples.get(index) else return Fraction { top: 0, bottom: 1 }
+  after = samples.get(index + 1) else return Fraction { top: before.elevation, bottom: 1 }
+  Fraction {
+    top: before.elevation * (after.distance - place) + after.elevation * (place - before.distance),
+    bottom: after.distance - before.distance,
+  }
+}
+
+// The straight line between the supports, less the sag, the ground, any bulge and this height.
+spec fn headroom(span: Span, radio: Radio?, ground: Fraction, place: Int, height: Int) -> Fraction {
+  opaque
+
+  (a, b) = (place - span.start.distance, span.end.distance - place)
+  square = (a + b) * (a + b)
+  wire = (span.start.elevation * b + span.end.elevation * a) * (a + b) - 4 * span.sag * a * b
+  rest = Fraction { top: wire - height * square, bottom: square }.minus(ground)
+  link = radio else return rest
+  rest.minus(Fraction { top: a * b, bottom: 200_000 * link.earth_radius_km })
+}
+
+// The square of 60% of the first Fresnel zone.
+spec fn zone_squared(span: Span, radio: Radio?, place: Int) -> Fraction {
+  (a, b) = (place - span.start.distance, span.end.distance - place)
+  link = radio else return Fraction { top: 0, bottom: 1 }
+  Fraction { top: 10_800 * a * b, bottom: link.megahertz * (a + b) }
+}
+
+// Whether the true clearance at this place, over ground at this elevation, is at least `height`.
+spec fn clears_over(span: Span, radio: Radio?, ground: Fraction, place: Int, height: Int) -> Bool {
+  opaque
+
+  headroom(span, radio, ground, place, height).reaches_root(zone_squared(span, radio, place))
+}
+
+// Whether the true clearance at this place is at least `height`. If that's the need, and this is
+// false, the place is short.
+pub spec fn is_clear(span: Span, radio: Radio?, ground: Profile, place: Int, height: Int) -> Bool {
+  clears_over(span, radio, ground_at(ground.points, place), place, height)
+}

@@ -1,0 +1,133 @@
+// Why a stretch's whole-number arithmetic gives the true clearance.
+part of clearance
+
+spec fn Incline.elevation_at(self, place: Int) -> Fraction {
+  Fraction { top: @sample.elevation * @run + @rise * (place - @sample.distance), bottom: @run }
+}
+
+spec fn Stretch.is_clear(self, place: Int, height: Int) -> Bool {
+  clears_over(@span, @radio, @incline.elevation_at(place), place, height)
+}
+
+spec fn Stretch.lies_on(self, ground: Profile) -> Bool {
+  every place in @from..@to + 1 {
+    ground_at(ground.points, place) == @incline.elevation_at(place)
+  }
+}
+
+spec fn Stretch.length(self) -> Int { @span.end.distance - @span.start.distance }
+
+spec fn Stretch.side_product(self, place: Int) -> Int {
+  (place - @span.start.distance) * (@span.end.distance - place)
+}
+
+spec fn Stretch.combined(self, wire: Int, ground: Int, bulge: Int) -> Int {
+  square = @length() * @length()
+  flat = wire * @incline.run - ground * square
+  radio = @radio else return flat
+  flat * radio.earth_radius_km * 200_000 - square * @incline.run * bulge
+}
+
+spec fn Stretch.exact_scale(self) -> Int { @combined(@length() * @length(), 0, 0) }
+
+spec fn Stretch.exact_room(self, place: Int, height: Int) -> Int {
+  (a, b) = (place - @span.start.distance, @span.end.distance - place)
+  chord = (@span.start.elevation - height) * b + (@span.end.elevation - height) * a
+  @combined(chord * @length() - @span.sag * 4 * (a * b), @incline.elevation_at(place).top, a * b)
+}
+
+// Whether room ≥ √(square / divisor).
+spec fn exceeds_root(room: Int, square: Int, divisor: Int) -> Bool {
+  room >= 0 and room * room * divisor >= square
+}
+
+// The zone is √(zone_weight × a × b / zone_divisor), in the units of `combine`.
+spec fn Stretch.zone_weight(self) -> Int {
+  if @radio is none { 0 } else { @exact_scale() * @exact_scale() * 10_800 }
+}
+
+spec fn Stretch.zone_divisor(self) -> Int {
+  if @radio is some(radio) { radio.megahertz * @length() } else { 1 }
+}
+
+proof fn clear_by_room(stretch: Stretch, place: Int, height: Int) {
+  claim stretch.is_clear(place, height) == exceeds_root(
+    stretch.exact_room(place, height),
+    stretch.zone_weight() * stretch.side_product(place),
+    stretch.zone_divisor(),
+  )
+
+  ground = stretch.incline.elevation_at(place)
+  room = headroom(stretch.span, stretch.radio, ground, place, height)
+  zone = zone_squared(stretch.span, stretch.radio, place)
+  prove room.top == stretch.exact_room(place, height) by { cases stretch.radio is none }
+  prove room.bottom == stretch.exact_scale() by { cases stretch.radio is none }
+  prove zone.bottom == stretch.zone_divisor()
+  prove zone.top * room.bottom * room.bottom == stretch.zone_weight() * stretch.side_product(place)
+  prove stretch.is_clear(place, height) == room.reaches_root(zone)
+}
+
+proof fn room_by_height(stretch: Stretch, place: Int, height: Int) {
+  claim stretch.exact_scale() > 0
+  claim stretch.exact_room(place, height)
+    == stretch.exact_room(place, 0) - height * stretch.exact_scale()
+}
+
+proof fn more_room_exceeds(room: Int, more: Int, square: Int, divisor: Int) {
+  require exceeds_root(room, square, divisor), room <= more, divisor > 0
+  claim exceeds_root(more, square, divisor)
+}
+
+proof fn clears_lower(stretch: Stretch, place: Int, height: Int, lower: Int) {
+  require stretch.is_clear(place, height), lower <= height
+  claim stretch.is_clear(place, lower)
+
+  clear_by_room(stretch, place, height)
+  clear_by_room(stretch, place, lower)
+  room_by_height(stretch, place, height)
+  room_by_height(stretch, place, lower)
+  more_room_exceeds(
+    stretch.exact_room(place, height),
+    stretch.exact_room(place, lower),
+    stretch.zone_weight() * stretch.side_product(place),
+    stretch.zone_divisor(),
+  )
+}
+
+// With `zone` the root of square / divisor, rounded down, a room of zone + 1 is enough, and one
+// that's less than `zone` isn't.
+proof fn root_brackets(room: Int, scale: Int, zone: Int, square: Int, divisor: Int) {
+  require scale > 0, zone >= 0, divisor > 0
+  require zone * zone * divisor <= square < (zone + 1) * (zone + 1) * divisor
+  claim if room >= (zone + 1) * scale { exceeds_root(room, scale * scale * square, divisor) }
+  claim if room < zone * scale { not exceeds_root(room, scale * scale * square, divisor) }
+
+  if room >= (zone + 1) * scale {
+    mul_monotonic(square, (zone + 1) * (zone + 1) * divisor, scale * scale)
+    more_room_exceeds((zone + 1) * scale, room, scale * scale * square, divisor)
+  } else if 0 <= room < zone * scale {
+    mul_monotonic(zone * zone * divisor, square, scale * scale)
+    prove room * room < (zone * scale) * (zone * scale)
+    prove room * room * divisor < (zone * scale) * (zone * scale) * divisor
+  }
+}
+
+proof fn estimate_is_close(stretch: Stretch, place: Int, whole: Int, zone: Int) {
+  require whole * stretch.exact_scale()
+    <= stretch.exact_room(place, 0)
+    < (whole + 1) * stretch.exact_scale()
+  require stretch.radio is not none, zone >= 0
+  require zone * zone * stretch.zone_divisor() <= stretch.side_product(place) * 10_800
+  require stretch.side_product(place) * 10_800 < (zone + 1) * (zone + 1) * stretch.zone_divisor()
+  claim stretch.is_clear(place, whole - zone - 1)
+  claim not stretch.is_clear(place, whole - zone + 1)
+
+  (scale, square) = (stretch.exact_scale(), stretch.side_product(place) * 10_800)
+  (low, high) = (whole - zone - 1, whole - zone + 1)
+  clear_by_room(stretch, place, low)
+  room_by_height(stretch, place, low)
+  root_brackets(stretch.exact_room(place, low), scale, zone, square, stretch.zone_divisor())
+  clear_by_room(stretch, place, high)
+  room_by_height(stretch, place, high)
+  root_brackets(stretch.exact_room(place, high), scale, zone, square, stretch.zone_divisor())
+}
