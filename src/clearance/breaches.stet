@@ -32,30 +32,19 @@ fn Stretch.breach(self, need: Need) -> Extent? {
   ends_short = not @clears(@to, need)
   inside = if starts_short { @from } else if ends_short { @to } else { try @short_dip(need) }
   Extent {
-    from: if starts_short { @from } else { @crossing(@from, inside, need, becomes_clear: false) },
-    to: if ends_short { @to } else { @crossing(inside, @to, need, becomes_clear: true) - 1 },
+    from: if starts_short { @from } else { @boundary(@from, inside, :short(need)) },
+    to: if ends_short { @to } else { @boundary(inside, @to, :clear(need)) - 1 },
   }
-}
-
-// Given a short place and a clear one, in either order, returns the first place of the second kind.
-fn Stretch.crossing(
-  self,
-  from: Centimetres,
-  to: Centimetres,
-  need: Need,
-  becomes_clear: Bool,
-) -> Centimetres {
-  curve = @curve()
-  boundary(
-    from,
-    to,
-    place => curve.clears(place, need) == becomes_clear,
-    place => @clears(place, need) == becomes_clear,
-  )
 }
 
 // The lowest place, if it's short.
 fn Stretch.short_dip(self, need: Need) -> Centimetres? {
+  claim if result is some(place) { @from <= place <= @to and not @is_clear(place, need) }
+
   lowest = @lowest()
+  proof if lowest.clearance < need and @is_clear(lowest.place, need) {
+    clears_lower(self, lowest.place, need, lowest.clearance + 1)
+  }
+
   if lowest.clearance < need { lowest.place } else { none }
 }

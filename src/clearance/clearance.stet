@@ -1,7 +1,7 @@
 // Finds how close a span comes to the ground.
 pub module
 
-part rules, stretch, stretch_proofs, search, lowest, breaches
+part rules, stretch, stretch_proofs, search, lowest, lowest_proofs, breaches
 
 import big { Integer }
 import geometry { Centimetres, Point, Profile, max_centimetres }
@@ -23,11 +23,24 @@ fn least_between(
 ) -> Least {
   require span.start.distance <= from <= to <= span.end.distance, ground.reaches(from, to)
 
+  claim is_least(result, span, radio, ground, from, to)
+
   var stretch = stretch_from(span, radio, ground, from, to)
   var lowest = stretch.lowest()
+  proof stretch_clears_lower(stretch, ground, lowest.clearance)
   while stretch.to < to {
+    invariant from <= lowest.place <= stretch.to <= to
+    invariant not is_clear(span, radio, ground, lowest.place, lowest.clearance + 1)
+    invariant every height: Clearance {
+      if height <= lowest.clearance {
+        is_clear_between(span, radio, ground, from, stretch.to, height)
+      }
+    }
+
     stretch = stretch_from(span, radio, ground, stretch.to + 1, to)
-    lowest = lower(lowest, stretch.lowest())
+    candidate = stretch.lowest()
+    proof stretch_clears_lower(stretch, ground, candidate.clearance)
+    lowest = lower(lowest, candidate)
   }
 
   Least { place: lowest.place, clearance: lowest.clearance }

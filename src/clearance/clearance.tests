@@ -174,7 +174,10 @@ test "an earlier survey adds its least to each row that it covers, and changes n
 type Position = Int where 1 <= it <= 40
 
 test "a boundary is found wherever it was guessed to be" (actual: Position, guessed: Position) {
-  expect boundary(0, 40, place => place >= guessed, place => place >= actual) == actual
+  // The clearance is the same as the distance.
+  span = Span { start: point(0, 0), end: point(40, 40), sag: 0 }
+  stretch = stretch_from(span, none, profile([point(0, 0), point(41, 0)]), 0, 40)
+  expect stretch.boundary_near(guessed, 0, 40, :clear(actual)) == actual
 }
 
 test "the guesses are right at ordinary sizes, so that long spans are quick" {

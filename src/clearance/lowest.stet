@@ -8,41 +8,68 @@ data Spot { stretch: Stretch, place: Centimetres, clearance: Clearance }
 fn Stretch.spot(self, place: Centimetres) -> Spot {
   require @from <= place <= @to
 
+  claim result.stretch == self and result.place == place
+  claim @is_clear(place, result.clearance) and not @is_clear(place, result.clearance + 1)
+
   Spot { stretch: self, place, clearance: @clearance(place) }
 }
 
 // The first place on a tie.
 fn Stretch.lowest(self) -> Spot {
-  if @is_rising(@from) { return @spot(@from) }
-  if not @is_rising(@to) { return @spot(@to) }
-  curve = @curve()
-  turn = boundary(@from, @to, place => curve.is_rising(place), place => @is_rising(place))
-  lower(@spot(turn - 1), @spot(turn))
+  claim result.stretch == self and @is_clear_between(@from, @to, result.clearance)
+  claim not @is_clear(result.place, result.clearance + 1)
+
+  rises_throughout = @is_rising(@from)
+  if rises_throughout or not @is_rising(@to) {
+    end = @spot(if rises_throughout { @from } else { @to })
+    proof all_clear_uphill(self, end.place, end.clearance, end.clearance)
+    return end
+  }
+
+  turn = @boundary(@from, @to, :rising)
+  (before, after) = (@spot(turn - 1), @spot(turn))
+  spec least = min(before.clearance, after.clearance)
+  proof all_clear_uphill(self, before.place, before.clearance, least)
+  proof all_clear_uphill(self, after.place, after.clearance, least)
+  lower(before, after)
 }
 
 // Whether the derivative of the clearance is 0 or more.
 fn Stretch.is_rising(self, place: Centimetres) -> Bool {
   require @from <= place <= @to
 
+  claim result == (@trend(place) >= 0)
+
   (a, b) = @sides(place)
   climb = i128(@span.end.elevation - @span.start.elevation) * @span.length()
   slope = @combine(climb - i128(@span.sag) * 4 * (b - a), @incline.rise, b - a)
+  prove slope.value() == @room_slope(place)
   radio = @radio else return not is_negative(slope)
 
   // The zone's derivative is (b - a) × √(10,800 / (4 × a × b × MHZ × L)).
-  signed_square(slope)
-      .mul_int(4 * a * b)
-      .mul_int(radio.megahertz)
-      .mul_int(@span.length())
-      .compare(signed_square(@scale().mul_int(b - a)).mul_int(10_800))
-    >= 0
+  growth = signed_square(slope).mul_int(4 * a * b).mul_int(radio.megahertz).mul_int(@span.length())
+  zone_growth = signed_square(@scale().mul_int(b - a)).mul_int(10_800)
+  proof room_by_height(self, place, 0)
+  prove @side_slope(place) == b - a and @side_product(place) == a * b
+  prove growth.value()
+    == 4 * signed_squared(@room_slope(place)) * @side_product(place) * @zone_divisor()
+  prove zone_growth.value() == @zone_weight() * signed_squared(b - a)
+  prove @trend(place) == growth.value() - zone_growth.value()
+  growth.compare(zone_growth) >= 0
 }
 
 // Unlike a square, this keeps any two numbers in their order.
-fn signed_square(number: Integer) -> Integer { number.mul(number.abs()) }
+fn signed_square(number: Integer) -> Integer {
+  claim result.value() == signed_squared(number.value())
+
+  number.mul(number.abs())
+}
 
 // Returns the first, unless the second's unrounded clearance is less.
 fn lower(first: Spot, second: Spot) -> Spot {
+  claim result == first or result == second
+  claim result.clearance == min(first.clearance, second.clearance)
+
   if first.clearance != second.clearance {
     return if second.clearance < first.clearance { second } else { first }
   }

@@ -55,3 +55,29 @@ spec fn clears_over(span: Span, radio: Radio?, ground: Fraction, place: Int, hei
 pub spec fn is_clear(span: Span, radio: Radio?, ground: Profile, place: Int, height: Int) -> Bool {
   clears_over(span, radio, ground_at(ground.points, place), place, height)
 }
+
+pub spec fn is_clear_between(
+  span: Span,
+  radio: Radio?,
+  ground: Profile,
+  from: Int,
+  to: Int,
+  height: Int,
+) -> Bool {
+  every place in from..to + 1 { is_clear(span, radio, ground, place, height) }
+}
+
+// Whether no place from `from` to `to` has less clearance than this, and the one that it names has
+// less than a centimetre more.
+pub spec fn is_least(
+  least: Least,
+  span: Span,
+  radio: Radio?,
+  ground: Profile,
+  from: Int,
+  to: Int,
+) -> Bool {
+  is_clear_between(span, radio, ground, from, to, least.clearance)
+    and from <= least.place <= to
+    and not is_clear(span, radio, ground, least.place, least.clearance + 1)
+}

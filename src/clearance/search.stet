@@ -2,33 +2,64 @@
 // wrong suggestion only costs time.
 part of clearance
 
-// Given that `is_past` is false at `from` and true at `to`, returns a place where it becomes true.
-// `seems_past` is a quick approximation of it.
-inline fn boundary(
-  from: Centimetres,
-  to: Centimetres,
-  seems_past: fn(Centimetres) -> Bool,
-  is_past: fn(Centimetres) -> Bool,
-) -> Centimetres {
-  guess = bisect(from, to, seems_past)
-  var before = from, after = to
-  for place in [guess, guess - 1, guess + 1, guess - 2] {
-    if not (before < place < after) { continue }
-    if is_past(place) { after = place } else { before = place }
-  }
+// What a place may be.
+type Goal = rising | clear(Need) | short(Need)
 
-  bisect(before, after, is_past)
+spec fn Stretch.is_goal(self, place: Int, goal: Goal) -> Bool {
+  match goal {
+    :rising => @trend(place) >= 0
+    :clear(need) => @is_clear(place, need)
+    :short(need) => not @is_clear(place, need)
+  }
 }
 
-inline fn bisect(
+fn Stretch.meets(self, place: Centimetres, goal: Goal) -> Bool {
+  require @from <= place <= @to
+
+  claim result == @is_goal(place, goal)
+
+  match goal {
+    :rising => @is_rising(place)
+    :clear(need) => @clears(place, need)
+    :short(need) => not @clears(place, need)
+  }
+}
+
+// Returns a place that meets the goal, just after one that doesn't.
+fn Stretch.boundary(self, from: Centimetres, to: Centimetres, goal: Goal) -> Centimetres {
+  require @from <= from < to <= @to
+  proved require not @is_goal(from, goal), @is_goal(to, goal)
+
+  claim from < result <= to and not @is_goal(result - 1, goal) and @is_goal(result, goal)
+
+  @boundary_near(@curve().boundary(from, to, goal), from, to, goal)
+}
+
+fn Stretch.boundary_near(
+  self,
+  guess: Centimetres,
   from: Centimetres,
   to: Centimetres,
-  is_past: fn(Centimetres) -> Bool,
+  goal: Goal,
 ) -> Centimetres {
+  require @from <= from < to <= @to
+  proved require not @is_goal(from, goal), @is_goal(to, goal)
+
+  claim from < result <= to and not @is_goal(result - 1, goal) and @is_goal(result, goal)
+
   var before = from, after = to
+  for place in [guess, guess - 1, guess + 1, guess - 2] {
+    invariant from <= before < after <= to and not @is_goal(before, goal) and @is_goal(after, goal)
+
+    if not (before < place < after) { continue }
+    if @meets(place, goal) { after = place } else { before = place }
+  }
+
   while after - before > 1 {
+    invariant from <= before < after <= to and not @is_goal(before, goal) and @is_goal(after, goal)
+
     middle = before + (after - before) / 2
-    if is_past(middle) { after = middle } else { before = middle }
+    if @meets(middle, goal) { after = middle } else { before = middle }
   }
 
   after
@@ -55,6 +86,22 @@ fn Stretch.curve(self) -> Curve {
     bend: 4.0 * F64(@span.sag) / (length * length) + bulge,
     zone,
   }
+}
+
+fn Curve.boundary(self, from: Centimetres, to: Centimetres, goal: Goal) -> Centimetres {
+  var before = from, after = to
+  while after - before > 1 {
+    middle = before + (after - before) / 2
+    is_met = match goal {
+      :rising => @is_rising(middle)
+      :clear(need) => @clears(middle, need)
+      :short(need) => not @clears(middle, need)
+    }
+
+    if is_met { after = middle } else { before = middle }
+  }
+
+  after
 }
 
 fn Curve.clears(self, place: Centimetres, height: Clearance) -> Bool {
