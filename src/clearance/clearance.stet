@@ -24,13 +24,19 @@ fn least_between(
   require span.start.distance <= from <= to <= span.end.distance, ground.reaches(from, to)
 
   claim is_least(result, span, radio, ground, from, to)
+  claim every height: Clearance {
+    is_clear_between(span, radio, ground, from, to, height) == (height <= result.clearance)
+  }
 
   var stretch = stretch_from(span, radio, ground, from, to)
   var lowest = stretch.lowest()
   proof stretch_clears_lower(stretch, ground, lowest.clearance)
   while stretch.to < to {
     invariant from <= lowest.place <= stretch.to <= to
-    invariant not is_clear(span, radio, ground, lowest.place, lowest.clearance + 1)
+    invariant lowest.stretch.span == span
+      and lowest.stretch.radio == radio
+      and lowest.stretch.lies_on(ground)
+    invariant not lowest.stretch.is_clear(lowest.place, lowest.clearance + 1)
     invariant every height: Clearance {
       if height <= lowest.clearance {
         is_clear_between(span, radio, ground, from, stretch.to, height)
@@ -41,6 +47,14 @@ fn least_between(
     candidate = stretch.lowest()
     proof stretch_clears_lower(stretch, ground, candidate.clearance)
     lowest = lower(lowest, candidate)
+  }
+
+  prove every height: Clearance {
+    if height > lowest.clearance { not is_clear(span, radio, ground, lowest.place, height) }
+  } by {
+    if lowest.stretch.is_clear(lowest.place, height) {
+      clears_lower(lowest.stretch, lowest.place, height, lowest.clearance + 1)
+    }
   }
 
   Least { place: lowest.place, clearance: lowest.clearance }
@@ -67,11 +81,34 @@ pub data Check { radio: Radio?, need: Need, lists_breaches: Bool }
 pub fn rows_for(spans: [Span], ground: Profile, earlier: Profile?, check: Check) -> List<Row> {
   require covers(ground, spans)
 
-  spans.flat_map(span => span_rows(span, ground, earlier, check))
+  claim every row in result {
+    any span in spans { is_row_of(row, span, ground, earlier, check) }
+  }
+
+  claim every span in spans { reports_all(result, span, ground, check) }
+  claim check.lists_breaches or result.size == spans.size
+
+  var rows = List<Row>()
+  for at, span in spans {
+    invariant every row in rows {
+      any done in spans { is_row_of(row, done, ground, earlier, check) }
+    }
+
+    invariant every done in spans[..at] { reports_all(rows, done, ground, check) }
+    invariant check.lists_breaches or rows.size == at
+
+    rows.append(span_rows(span, ground, earlier, check))
+  }
+
+  rows
 }
 
 fn span_rows(span: Span, ground: Profile, earlier: Profile?, check: Check) -> List<Row> {
   require ground.reaches(span.start.distance, span.end.distance)
+
+  claim every row in result { is_row_of(row, span, ground, earlier, check) }
+  claim reports_all(result, span, ground, check)
+  claim check.lists_breaches or result.size == 1
 
   extents: List<Extent> = if check.lists_breaches {
     breaches_of(span, check.radio, ground, check.need)
@@ -79,15 +116,26 @@ fn span_rows(span: Span, ground: Profile, earlier: Profile?, check: Check) -> Li
     [Extent { from: span.start.distance, to: span.end.distance }]
   }
 
-  extents.map(extent => {
-    Extent { from, to } = extent
-    least = least_between(span, check.radio, ground, from, to)
-    was: Clearance? = if earlier is some(survey) and survey.reaches(from, to) {
-      least_between(span, check.radio, survey, from, to).clearance
-    } else {
-      none
-    }
+  extents.map(extent => row_for(extent, span, ground, earlier, check))
+}
 
-    Row { from, to, least, is_short: least.clearance < check.need, was }
-  })
+fn row_for(extent: Extent, span: Span, ground: Profile, earlier: Profile?, check: Check) -> Row {
+  require span.start.distance <= extent.from <= extent.to <= span.end.distance
+  require ground.reaches(extent.from, extent.to)
+
+  claim result.from == extent.from and result.to == extent.to
+  claim is_least(result.least, span, check.radio, ground, extent.from, extent.to)
+  claim result.is_short
+    == not is_clear_between(span, check.radio, ground, extent.from, extent.to, check.need)
+  claim is_former_least(result.was, span, check.radio, earlier, extent.from, extent.to)
+
+  Extent { from, to } = extent
+  least = least_between(span, check.radio, ground, from, to)
+  was: Clearance? = if earlier is some(survey) and survey.reaches(from, to) {
+    least_between(span, check.radio, survey, from, to).clearance
+  } else {
+    none
+  }
+
+  Row { from, to, least, is_short: least.clearance < check.need, was }
 }

@@ -249,3 +249,20 @@ proof fn stretch_clears_lower(stretch: Stretch, ground: Profile, height: Int) {
     }
   }
 }
+
+// A clear place has only clear ones on one side of it, so it can't lie between two that are short.
+proof fn only_breach(stretch: Stretch, from: Int, to: Int, need: Int) {
+  require stretch.from <= from <= to <= stretch.to
+  require not stretch.is_clear(from, need), not stretch.is_clear(to, need)
+  require from == stretch.from or stretch.is_clear(from - 1, need)
+  require to == stretch.to or stretch.is_clear(to + 1, need)
+  claim every place in stretch.from..stretch.to + 1 {
+    stretch.is_clear(place, need) != (from <= place <= to)
+  }
+
+  if from > stretch.from { all_clear_uphill(stretch, from - 1, need, need) }
+  if to < stretch.to { all_clear_uphill(stretch, to + 1, need, need) }
+  prove every place in from..to + 1 { not stretch.is_clear(place, need) } by {
+    if stretch.is_clear(place, need) { all_clear_uphill(stretch, place, need, need) }
+  }
+}

@@ -81,3 +81,66 @@ pub spec fn is_least(
     and from <= least.place <= to
     and not is_clear(span, radio, ground, least.place, least.clearance + 1)
 }
+
+// Whether every place from `from` to `to` is short, and the span has no short place next to them.
+pub spec fn is_breach(
+  span: Span,
+  radio: Radio?,
+  ground: Profile,
+  from: Int,
+  to: Int,
+  need: Int,
+) -> Bool {
+  span.start.distance <= from <= to <= span.end.distance
+    and (every place in from..to + 1 { not is_clear(span, radio, ground, place, need) })
+    and (from == span.start.distance or is_clear(span, radio, ground, from - 1, need))
+    and (to == span.end.distance or is_clear(span, radio, ground, to + 1, need))
+}
+
+// Whether all that this row says about the span is true.
+pub spec fn is_row_of(
+  row: Row,
+  span: Span,
+  ground: Profile,
+  earlier: Profile?,
+  check: Check,
+) -> Bool {
+  Row { from, to, least, is_short, was } = row
+  is_extent = if check.lists_breaches {
+    is_breach(span, check.radio, ground, from, to, check.need)
+  } else {
+    from == span.start.distance and to == span.end.distance
+  }
+
+  is_extent
+    and is_least(least, span, check.radio, ground, from, to)
+    and is_short == not is_clear_between(span, check.radio, ground, from, to, check.need)
+    and is_former_least(was, span, check.radio, earlier, from, to)
+}
+
+// Whether `was` is the least clearance over the earlier survey, rounded down, or is none because no
+// such survey covers these places.
+pub spec fn is_former_least(
+  was: Clearance?,
+  span: Span,
+  radio: Radio?,
+  earlier: Profile?,
+  from: Int,
+  to: Int,
+) -> Bool {
+  if earlier is some(survey) and survey.first().distance <= from and to <= survey.last().distance {
+    was is some(least)
+      and is_clear_between(span, radio, survey, from, to, least)
+      and not is_clear_between(span, radio, survey, from, to, least + 1)
+  } else {
+    was is none
+  }
+}
+
+// Whether each of the span's short places is in a row that says so.
+pub spec fn reports_all(rows: [Row], span: Span, ground: Profile, check: Check) -> Bool {
+  every place in span.start.distance..span.end.distance + 1 {
+    is_clear(span, check.radio, ground, place, check.need)
+      or any row in rows { row.is_short and row.from <= place <= row.to }
+  }
+}
