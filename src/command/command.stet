@@ -77,6 +77,40 @@ spec fn is_diff(output: [u8], store: Store, path: PathName, first: Int, second: 
   }
 }
 
+// Whether `output` has the rows for the line that was read, with the revisions and options that
+// were given, and `is_short` says whether any place on that line is short.
+spec fn is_checked(
+  output: [u8],
+  is_short: Bool,
+  store: Store,
+  path: PathName,
+  options: Clearance,
+) -> Bool {
+  any clearance.rows_for(spans, ground, earlier, asked) returned rows {
+    (any line_csv.parse returned parsed { parsed == spans })
+      and was_loaded(ground, store, path, options.revision)
+      and (if earlier is some(survey) {
+        options.since is not none and was_loaded(survey, store, path, options.since)
+      } else {
+        options.since is none
+      })
+      and is_asked(asked, options)
+      and output == clearance_csv.spelling(rows, options.since is not none)
+      and is_short != every span in spans {
+        clearance.is_clear_between(
+          span, asked.radio, ground, span.start.distance, span.end.distance, options.need,
+        )
+      }
+  }
+}
+
+spec fn is_asked(asked: clearance.Check, options: Clearance) -> Bool {
+  asked.need == options.need
+    and asked.lists_breaches == options.breaches
+    and asked.radio?.megahertz == options.radio
+    and if asked.radio is some(radio) { radio.earth_radius_km == (options.earth else 8495) }
+}
+
 pub fn run(folder: Path, command: Command) -> u8 {
   claim if result == 0 and command is :show(path, options) {
     any storage.open(opened) returned store {
@@ -89,6 +123,14 @@ pub fn run(folder: Path, command: Command) -> u8 {
       opened == folder
         and io.printed() is some(output)
         and is_diff(output, store, path, first, second)
+    }
+  }
+
+  claim if (result == 0 or result == 6) and command is :clearance(path, _, options) {
+    any storage.open(opened) returned store {
+      opened == folder
+        and io.printed() is some(output)
+        and is_checked(output, result == 6, store, path, options)
     }
   }
 
@@ -190,6 +232,10 @@ fn diff(store: Store, path: PathName, before: Int, after: Int) -> Text {
 }
 
 fn check_line(store: Store, path: PathName, file: Path?, options: Clearance) -> Answer {
+  claim if succeeds {
+    is_checked(result.output.bytes, result.is_short, store, path, options)
+  }
+
   ground = store.load(find(store, path, options.revision))
   earlier = options.since.map(revision => store.load(find(store, path, revision)))
   spans = line_csv.parse(io.reader_or_stdin(file).read_all())

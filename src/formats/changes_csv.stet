@@ -31,7 +31,7 @@ spec fn label_for(change: Change) -> [u8] {
   }
 }
 
-spec fn digits_for(number: Int?) -> [u8] {
+internal spec fn digits_for(number: Int?) -> [u8] {
   if number is some(known) { signed_decimal(known) } else { [] }
 }
 

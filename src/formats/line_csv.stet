@@ -3,7 +3,7 @@ pub module
 
 import geometry { Centimetres, Point }
 import clearance/line { Sag, Span, max_span }
-import ./profile_csv
+import ./profile_csv { lines_of, number_in }
 
 pub table Problem | message: LogLine {
   no_header       | "expected the header distance_cm,elevation_cm,sag_cm"
@@ -29,10 +29,52 @@ pub LineError is Shown {
 // The sag is that of the span which starts here.
 data Support { point: Point, sag: Sag }
 
+spec fn supports_in(lines: [[u8]]) -> [Support] {
+  lines.filter_map(line => support_in(line.trim()))
+}
+
+// The support that a row stands for: a distance, an elevation and a sag, with commas between them.
+spec fn support_in(row: [u8]) -> Support? {
+  (first, some(rest)) = row.cut(',') else return none
+  (second, some(third)) = rest.cut(',') else return none
+  point = Point { distance: try number_in(first), elevation: try number_in(second) }
+  sag = try number_in(third)
+  if sag < 0 { none } else { Support { point, sag } }
+}
+
+spec fn is_accepted(row: [u8]) -> Bool {
+  row.size == 0 or is_header(row) or support_in(row) is not none
+}
+
+// Whether there's a span from each support to the next, with the first one's sag.
+spec fn joins(spans: [Span], supports: [Support]) -> Bool {
+  spans.size == max(supports.size - 1, 0) and every i, span in spans {
+    span.start == supports[i].point
+      and span.sag == supports[i].sag
+      and span.end == supports[i + 1].point
+  }
+}
+
 pub fn parse(input: [u8]) -> List<Span> fails LineError {
+  claim if succeeds {
+    result.size > 0 and joins(result, supports_in(lines_of(input)))
+  }
+
+  // No row is passed over unless it's blank or the header.
+  claim if succeeds {
+    every line in lines_of(input) { is_accepted(line.trim()) }
+  }
+
+  spec var supports: [Support] = []
   var spans = List<Span>(), previous: Support? = none
   var has_header = false, line_number = 0, last_row = 0
   for raw_line in (input.strip_prefix("\u{feff}") else input).split('\n') {
+    invariant supports + supports_in(_rest.remaining()) == supports_in(lines_of(input))
+    invariant joins(spans, supports) and previous == supports.last()
+    invariant line_number + _rest.remaining().size == lines_of(input).size and 0 <= line_number
+    invariant _rest.remaining() == lines_of(input)[line_number..]
+    invariant every done in lines_of(input)[..line_number] { is_accepted(done.trim()) }
+
     line_number += 1
     row = raw_line.trim()
     if row.is_empty() { continue }
@@ -42,10 +84,12 @@ pub fn parse(input: [u8]) -> List<Span> fails LineError {
     }
 
     if not has_header { fail LineError.bad_row(line_number, :no_header) }
-    previous = add_support(edit spans, previous, row) catch problem {
+    support = add_support(edit spans, previous, row) catch problem {
       fail LineError.bad_row(line_number, problem)
     }
 
+    spec supports += [support]
+    previous = support
     last_row = line_number
   }
 
@@ -55,6 +99,8 @@ pub fn parse(input: [u8]) -> List<Span> fails LineError {
 }
 
 fn is_header(row: [u8]) -> Bool {
+  claim if result { support_in(row) is none }
+
   (distance, elevation, sag) = fields_of(row) else return false
   distance.trim().equals_no_case_ascii("distance_cm")
     and elevation.trim().equals_no_case_ascii("elevation_cm")
@@ -79,6 +125,8 @@ fn add_support(edit spans: List<Span>, previous: Support?, row: [u8]) -> Support
 }
 
 fn parse_support(row: [u8]) -> Support {
+  claim if succeeds { support_in(row) == result }
+
   (distance, elevation, sag) = fields_of(row) else fail Problem.not_a_support
   point = Point { distance: parse_number(distance), elevation: parse_number(elevation) }
   Support { point, sag: Sag.of(parse_number(sag)) else fail Problem.negative_sag }

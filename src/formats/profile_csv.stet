@@ -22,7 +22,9 @@ pub ParseError is Shown {
   }
 }
 
-spec fn lines_of(input: [u8]) -> [[u8]] { (input.strip_prefix("\u{feff}") else input).parts('\n') }
+internal spec fn lines_of(input: [u8]) -> [[u8]] {
+  (input.strip_prefix("\u{feff}") else input).parts('\n')
+}
 
 spec fn samples_in(lines: [[u8]]) -> [Point] { lines.filter_map(line => sample_in(line.trim())) }
 
