@@ -7,7 +7,8 @@ import big { Integer }
 import geometry { Centimetres, Point, Profile, max_centimetres }
 import ./line { Radio, Span, max_span }
 
-// A wire's elevation, less its sag and the ground, is within three times the range of one of them.
+// The wire, its sag and the ground each have 18 digits at most, and the bulge and the zone far
+// fewer.
 pub type Clearance = Int where -4 * max_centimetres <= it <= 4 * max_centimetres
 
 // The place where the unrounded clearance is least, and the clearance there, rounded down.

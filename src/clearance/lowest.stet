@@ -106,9 +106,9 @@ fn is_below_roots(gap: Integer, first: Integer, second: Integer) -> Bool {
   // Move the gap to the side where it's positive, and square both sides. That leaves one root.
   square = gap.mul(gap)
   excess = first.sub(second)
-  if not is_negative(gap) {
-    square.mul(second).mul_int(4).compare(signed_square(excess.sub(square))) < 0
-  } else {
+  if is_negative(gap) {
     square.mul(first).mul_int(-4).compare(signed_square(excess.add(square))) < 0
+  } else {
+    square.mul(second).mul_int(4).compare(signed_square(excess.sub(square))) < 0
   }
 }

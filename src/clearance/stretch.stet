@@ -117,16 +117,14 @@ fn Stretch.clears(self, place: Centimetres, height: Clearance) -> Bool {
   radio = @radio else return true
   (a, b) = @sides(place)
   scale = @scale()
+  room_square = room.mul(room).mul_int(radio.megahertz).mul_int(@span.length())
+  zone_square = scale.mul(scale).mul_int(10_800).mul_int(a * b)
   prove @zone_divisor() == radio.megahertz * @length() and @side_product(place) == a * b
   prove @zone_weight() == scale.value() * scale.value() * 10_800
-  prove @is_clear(place, height)
-    == (room.value() * room.value() * radio.megahertz * @length()
-      >= scale.value() * scale.value() * 10_800 * (a * b))
-  room.mul(room)
-      .mul_int(radio.megahertz)
-      .mul_int(@span.length())
-      .compare(scale.mul(scale).mul_int(10_800).mul_int(a * b))
-    >= 0
+  prove room_square.value()
+    == @exact_room(place, height) * @exact_room(place, height) * @zone_divisor()
+  prove zone_square.value() == @zone_weight() * @side_product(place)
+  room_square.compare(zone_square) >= 0
 }
 
 // The clearance, rounded down.
