@@ -13,12 +13,18 @@ None.
 7. A revision that I've been told of, or have seen, survives a crash or a power cut. An import that's interrupted leaves a whole revision or none.
 8. The least clearance that I'm shown is never more than the true one anywhere in its row, nor a whole centimetre less than the true least.
 9. Every short place is in a listed breach, no other place is, and exit code 0 means there's none.
+10. Heights are never taken for elevations, nor elevations for heights.
+11. A span's `was_cm` is the `least_cm` that I get for that span with `-r N` and the same options.
+12. A file of elevations gets the same rows and exit code as it did before heights were accepted.
 
 ## Other rules
 - A number has at most 18 digits, not counting leading zeros. Distances and elevations may be negative, and a tolerance may be 0.
 - A survey needs at least one sample. One whose distances repeat or go back is refused, and not sorted.
 - A survey may begin with the header `distance_cm,elevation_cm` or `distance,elevation`, in any case. Any other header is refused, since it may mean other units. Blank lines and spaces around a number are ignored, and quotes aren't accepted. The last line needs no line ending.
-- A line file is read by the same rules, but has to begin with the header `distance_cm,elevation_cm,sag_cm`, in any case. Its first fault is the one that's reported. A span that's too long is blamed on the row that ends it.
+- A line file is read by the same rules, but has to begin with the header `distance_cm,elevation_cm,sag_cm` or `distance_cm,height_cm,sag_cm`, in any case. The message for a missing or unknown header gives both. A file with nothing in it is refused for having too few supports.
+- A line file's first fault is the one that's reported, even if a negative height or the other header comes later. The other header is blamed on the line where it first appears, and a span that's too long on the row that ends it.
+- A support that's given by its height stands on the unrounded ground, so its top needn't be at a whole centimetre, and the clearance at the support is exactly its height. The top's elevation may have more than 18 digits.
+- With heights, a breach's `was_cm` is still the least from its `from_cm` to its `to_cm`, and not over its whole span. It's empty unless the other revision covers both of the span's supports.
 - A path's name is any text that isn't blank and has no control characters. Names are compared exactly, so `Ridge` and `ridge` are two paths.
 - Every import makes a new revision, even if its samples are the same as the last one's. Nothing removes a revision.
 - The first import creates the store. No other command creates or changes anything.
@@ -26,7 +32,7 @@ None.
 - A simplified profile's vertices are at surveyed distances. The same samples and tolerance always give the same vertices, in later versions of the program too.
 - Where a diff interpolates an elevation, it rounds it up, so that rise may be off by less than a centimetre.
 - `clearance` loads its revisions before it reads the line file, so a missing or damaged revision is reported ahead of a bad line. `--since` may name any revision, even the checked one or a later one.
-- A revision covers the distances from its first sample to its last, both included. So one with a single sample gives a `was_cm` for a breach at just that distance.
+- A revision covers the distances from its first sample to its last, both included. So with elevations, one with a single sample gives a `was_cm` for a breach at just that distance.
 - `check` exits with 3 if any revision is damaged, and with 2 if it only met files that it couldn't read.
 - A damaged file of samples affects only its own revision. A damaged catalog stops every command, and is left as it is, until the folder is restored from a backup.
 - A catalog counts as damaged if revisions/ has a receipt (an empty `.stored` file) for a revision that it doesn't list, or any file of samples beyond the one that the next import would write. So restore a backup into an empty folder. Files with other names are ignored.
