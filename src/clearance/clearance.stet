@@ -5,14 +5,23 @@ part rules, stretch, stretch_proofs, search, lowest, lowest_proofs, breaches
 
 import big { Integer }
 import geometry { Centimetres, Point, Profile, max_centimetres }
-import ./line { Radio, Span, max_span }
+import ./line { Radio, Span, Support, max_span }
 
-// The wire, its sag and the ground each have 18 digits at most, and the bulge and the zone far
+// An elevation, a height and a sag each have 18 digits at most, and the bulge and the zone far
 // fewer.
 pub type Clearance = Int where -4 * max_centimetres <= it <= 4 * max_centimetres
 
 // The place where the unrounded clearance is least, and the clearance there, rounded down.
 pub data Least { place: Centimetres, clearance: Clearance }
+
+// Whether the survey covers these places, and the foot of each support that's given by its height.
+fn can_check(span: Span, ground: Profile, from: Centimetres, to: Centimetres) -> Bool {
+  ground.reaches(from, to) and can_stand(span.start, ground) and can_stand(span.end, ground)
+}
+
+fn can_stand(support: Support, ground: Profile) -> Bool {
+  support.level is :elevation(_) or ground.reaches(support.distance, support.distance)
+}
 
 // Looks at the places from `from` to `to`, and chooses the first on a tie.
 fn least_between(
@@ -22,7 +31,7 @@ fn least_between(
   from: Centimetres,
   to: Centimetres,
 ) -> Least {
-  require span.start.distance <= from <= to <= span.end.distance, ground.reaches(from, to)
+  require span.start.distance <= from <= to <= span.end.distance, can_check(span, ground, from, to)
 
   claim is_least(result, span, radio, ground, from, to)
   claim every height: Clearance {
@@ -69,7 +78,8 @@ pub data Row {
   to: Centimetres,
   least: Least,
   is_short: Bool,
-  was: Clearance? = none,  // the least over the earlier survey, if there's one that covers the row
+  // the least over the earlier survey, if there's one that reaches far enough
+  was: Clearance? = none,
 }
 
 pub fn covers(ground: Profile, spans: [Span]) -> Bool {
@@ -122,7 +132,7 @@ fn span_rows(span: Span, ground: Profile, earlier: Profile?, check: Check) -> Li
 
 fn row_for(extent: Extent, span: Span, ground: Profile, earlier: Profile?, check: Check) -> Row {
   require span.start.distance <= extent.from <= extent.to <= span.end.distance
-  require ground.reaches(extent.from, extent.to)
+  require ground.reaches(span.start.distance, span.end.distance)
 
   claim result.from == extent.from and result.to == extent.to
   claim is_least(result.least, span, check.radio, ground, extent.from, extent.to)
@@ -132,7 +142,7 @@ fn row_for(extent: Extent, span: Span, ground: Profile, earlier: Profile?, check
 
   Extent { from, to } = extent
   least = least_between(span, check.radio, ground, from, to)
-  was: Clearance? = if earlier is some(survey) and survey.reaches(from, to) {
+  was: Clearance? = if earlier is some(survey) and can_check(span, survey, from, to) {
     least_between(span, check.radio, survey, from, to).clearance
   } else {
     none

@@ -1,7 +1,15 @@
-import ./line { max_span }
+import ./line { Height, Level, max_span }
 import ./model { Scene, Sketch }
 
 fn point(distance: Centimetres, elevation: Centimetres) -> Point { Point { distance, elevation } }
+
+fn top(distance: Centimetres, elevation: Centimetres) -> Support {
+  Support { distance, level: :elevation(elevation) }
+}
+
+fn pole(distance: Centimetres, height: Height) -> Support {
+  Support { distance, level: :height(height) }
+}
 
 fn profile(points: [Point]) -> Profile { Profile.of(points) else panic("they're in order") }
 
@@ -23,18 +31,20 @@ test "the clearance at each place is the formula's, rounded down" (sketch: Sketc
 // The longest span over the longest incline, with each other number at either end of its range.
 fn each_extreme_scene() -> Scene {
   far = max_centimetres
+  (start, end) = if each(false, true) {
+    (pole(7, each(0, far)), pole(7 + max_span, each(0, far)))
+  } else {
+    (top(7, each(-far, far)), top(7 + max_span, each(-far, far)))
+  }
+
   Scene {
-    span: Span {
-      start: point(7, each(-far, far)),
-      end: point(7 + max_span, each(-far, far)),
-      sag: each(0, far),
-    },
+    span: Span { start, end, sag: each(0, far) },
     radio: if each(false, true) {
       Radio { megahertz: each(1, far), earth_radius_km: each(1, far) }
     } else {
       none
     },
-    ground: profile([point(-far, each(-far, far)), point(far, each(-far, far))]),
+    ground: profile([point(-far, each(-far, far)), point(far, each(-far, far - 1, far))]),
   }
 }
 
@@ -46,12 +56,21 @@ test "the clearance is exact at the limits of every number" {
 }
 
 test "a Fresnel zone that only touches the ground is clear" {
-  span = Span { start: point(0, 1000), end: point(400_000, 1000), sag: 0 }
+  span = Span { start: top(0, 1000), end: top(400_000, 1000), sag: 0 }
   radio = Radio { megahertz: 10_800 * 10, earth_radius_km: 1000 }
   ground = profile([point(0, 700), point(400_000, 700)])
 
   // At mid-span the bulge is 200, and the zone 100.
   expect stretch_from(span, radio, ground, 0, 400_000).clearance(200_000) == 0
+}
+
+test "a support stands on the unrounded ground" {
+  slope = profile([point(0, 0), point(30, each(-10, 10))])
+  height = each(0, 5)
+  span = Span { start: pole(1, height), end: pole(29, height), sag: 0 }
+  expect least_between(span, none, slope, 1, 29) == Least { place: 1, clearance: height }
+  expect breaches_of(span, none, slope, height) == []
+  expect breaches_of(span, none, slope, height + 1) == [Extent { from: 1, to: 29 }]
 }
 
 fn model_least(scene: Scene, from: Int, to: Int) -> Least {
@@ -81,7 +100,7 @@ test "at the limits of every number, no place near the least is lower" {
 
 test "a tie goes to the first place, whether or not a sample lies between" {
   radio = each(none, some(Radio { megahertz: 7, earth_radius_km: 3 }))
-  span = Span { start: point(0, 900), end: point(101, 900), sag: 50 }
+  span = Span { start: top(0, 900), end: top(101, 900), sag: 50 }
   level = each(
     profile([point(0, 0), point(101, 0)]),
     profile([point(-9, 0), point(51, 0), point(120, 0)]),
@@ -161,7 +180,13 @@ test "an earlier survey adds its least to each row that it covers, and changes n
   earlier = before.scene().ground
   check = Check { radio, need: need.abs(), lists_breaches }
   expected = rows_for([span], ground, none, check).map(row => {
-    if row.from < earlier.first().distance or row.to > earlier.last().distance { return row }
+    (from, to) = if now.has_heights {
+      (span.start.distance, span.end.distance)
+    } else {
+      (row.from, row.to)
+    }
+
+    if from < earlier.first().distance or to > earlier.last().distance { return row }
     Row {
       ..row,
       was: model_least(Scene { span, radio, ground: earlier }, row.from, row.to).clearance,
@@ -171,17 +196,32 @@ test "an earlier survey adds its least to each row that it covers, and changes n
   expect rows_for([span], ground, earlier, check) == expected
 }
 
+test "moving the whole survey up or down changes no row of a line of heights" (
+  sketch: Sketch,
+  shift: i32,
+  need: model.Height,
+  lists_breaches: Bool,
+) {
+  Scene { span, radio, ground } = Sketch { ..sketch, has_heights: true, is_huge: false }.scene()
+  moved = profile(ground.points.map(sample => point(sample.distance, sample.elevation + shift)))
+  check = Check { radio, need: need.abs(), lists_breaches }
+  expect rows_for([span], moved, ground, check) == rows_for([span], ground, moved, check)
+}
+
 type Position = Int where 1 <= it <= 40
 
 test "a boundary is found wherever it was guessed to be" (actual: Position, guessed: Position) {
   // The clearance is the same as the distance.
-  span = Span { start: point(0, 0), end: point(40, 40), sag: 0 }
+  span = Span { start: top(0, 0), end: top(40, 40), sag: 0 }
   stretch = stretch_from(span, none, profile([point(0, 0), point(41, 0)]), 0, 40)
   expect stretch.boundary_near(guessed, 0, 40, :clear(actual)) == actual
 }
 
 test "the guesses are right at ordinary sizes, so that long spans are quick" {
-  span = Span { start: point(45_000, 13_700), end: point(2_100_000, 12_700), sag: 300 }
+  span = each(
+    Span { start: top(45_000, 13_700), end: top(2_100_000, 12_700), sag: 300 },
+    Span { start: pole(45_000, 4_677), end: pole(2_100_500, 2_650), sag: 900 },
+  )
   radio = each(none, some(Radio { megahertz: 6000, earth_radius_km: 4247 }))
   ground = profile([point(0, 10_000), point(3_000_000, 11_500)])
   stretch = stretch_from(span, radio, ground, 45_000, 2_100_000)

@@ -1,14 +1,22 @@
 // The spans of an overhead line or a radio link.
 pub module
 
-import geometry { Point, max_centimetres }
+import geometry { Centimetres, max_centimetres }
 
 pub const max_span = 100_000_000
 
 pub type Sag = Int where 0 <= it <= max_centimetres
 
+pub type Height = Int where 0 <= it <= max_centimetres
+
+// How high the wire or antenna is: at a fixed elevation, or at a height above whichever ground it's
+// checked against.
+pub type Level = elevation(Centimetres) | height(Height)
+
+pub data Support { distance: Centimetres, level: Level }
+
 // A wire or a radio path from one support to the next. The sag is measured at mid-span.
-pub data Span { start: Point, end: Point, sag: Sag }
+pub data Span { start: Support, end: Support, sag: Sag }
   where start.distance < end.distance, end.distance - start.distance <= max_span
 
 pub type Length = Int where 1 <= it <= max_span

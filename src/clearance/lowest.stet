@@ -41,8 +41,9 @@ fn Stretch.is_rising(self, place: Centimetres) -> Bool {
   claim result == (@trend(place) >= 0)
 
   (a, b) = @sides(place)
-  climb = i128(@span.end.elevation - @span.start.elevation) * @span.length()
-  slope = @combine(climb - i128(@span.sag) * 4 * (b - a), @incline.rise, b - a)
+  climb = i128(@end.whole - @start.whole) * @span.length()
+  coarse = @combine(climb - i128(@span.sag) * 4 * (b - a), @incline.rise, b - a)
+  slope = @refine(coarse, -@span.length(), @span.length())
   prove slope.value() == @room_slope(place)
   radio = @radio else return not is_negative(slope)
 

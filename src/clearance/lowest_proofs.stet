@@ -7,8 +7,9 @@ spec fn Stretch.side_slope(self, place: Int) -> Int {
 }
 
 spec fn Stretch.room_slope(self, place: Int) -> Int {
-  climb = (@span.end.elevation - @span.start.elevation) * @length()
-  @combined(climb - @span.sag * 4 * @side_slope(place), @incline.rise, @side_slope(place))
+  climb = (@end.whole - @start.whole) * @length()
+  coarse = @combined(climb - @span.sag * 4 * @side_slope(place), @incline.rise, @side_slope(place))
+  @refined(coarse, -@length(), @length())
 }
 
 spec fn signed_squared(number: Int) -> Int {
@@ -42,7 +43,7 @@ proof fn tangents(stretch: Stretch, place: Int, other: Int, height: Int) {
     <= stretch.side_product(place) + stretch.side_slope(place) * (other - place)
 
   step = other - place
-  bend = stretch.combined(4 * stretch.span.sag, 0, -1)
+  bend = stretch.refined(stretch.combined(4 * stretch.span.sag, 0, -1), 0, 0)
   prove bend >= 0
   prove stretch.exact_room(other, height)
       == stretch.exact_room(place, height)

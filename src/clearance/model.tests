@@ -1,7 +1,7 @@
 // The ticket's formula, worked out term by term at one place. It shares nothing with the code.
 import big { Integer }
 import geometry { Point, Profile, max_centimetres }
-import ./line { Radio, Span }
+import ./line { Radio, Span, Support }
 
 data Fraction { top: Integer, bottom: Integer }
 
@@ -38,6 +38,17 @@ fn ground_at(ground: Profile, place: Int) -> Fraction {
   straight(ground.points[next - 1], end, place)
 }
 
+fn Fraction.times(self, other: Fraction) -> Fraction {
+  Fraction { top: @top.mul(other.top), bottom: @bottom.mul(other.bottom) }
+}
+
+fn top_of(support: Support, ground: Profile) -> Fraction {
+  match support.level {
+    :elevation(elevation) => fraction([elevation], [])
+    :height(height) => ground_at(ground, support.distance).minus(fraction([-height], []))
+  }
+}
+
 fn floor(top: Integer, bottom: Integer) -> Integer {
   (top.div_rem_floor(bottom) else panic("no divisor is 0")).quotient
 }
@@ -47,7 +58,9 @@ const fine_bits = 256
 // The clearance in units of 2^-256 cm, rounded down just once, so that a tie is still a tie.
 pub fn fine_clearance(span: Span, radio: Radio?, ground: Profile, place: Int) -> Integer {
   (a, b) = (place - span.start.distance, span.end.distance - place)
-  wire = straight(span.start, span.end, place)
+  (start, end) = (top_of(span.start, ground), top_of(span.end, ground))
+  wire = start
+    .minus(start.minus(end).times(fraction([a], [a + b])))
     .minus(fraction([4, span.sag, a, b], [a + b, a + b]))
     .minus(ground_at(ground, place))
   link = radio else return floor(wire.top.shl(fine_bits), wire.bottom)
@@ -80,6 +93,7 @@ pub data Sketch {
   survey: Survey,
   margins: (Gap, Gap),  // how far the survey goes beyond the supports, plus one
   supports: (Height, Height),
+  has_heights: Bool,  // whether those are heights, with their signs dropped, or elevations
   sag: Height,
   link: Link,
   is_huge: Bool,  // whether it's blown up to numbers of 18 digits
@@ -102,13 +116,17 @@ pub fn Sketch.scene(self) -> Scene {
   points[last].distance += (@margins.1 - 1) * reach
   Scene {
     span: Span {
-      start: Point { distance: from, elevation: @supports.0 * unit },
-      end: Point { distance: to, elevation: @supports.1 * unit },
+      start: @support(from, @supports.0 * unit),
+      end: @support(to, @supports.1 * unit),
       sag: @sag.abs() * unit,
     },
     radio: radio_for(@link),
     ground: Profile.of(points) else panic("the samples are in order"),
   }
+}
+
+fn Sketch.support(self, distance: Int, level: Int) -> Support {
+  Support { distance, level: if @has_heights { :height(level.abs()) } else { :elevation(level) } }
 }
 
 fn radio_for(link: Link) -> Radio? {

@@ -24,14 +24,42 @@ spec fn ground_at(samples: [Point], place: Int) -> Fraction {
   }
 }
 
+// The unrounded elevation of the wire or antenna at a support.
+spec fn top_elevation(support: Support, ground: Profile) -> Fraction {
+  foot = ground_at(ground.points, support.distance)
+  match support.level {
+    :elevation(elevation) => Fraction { top: elevation, bottom: 1 }
+    :height(height) => Fraction { top: foot.top + height * foot.bottom, bottom: foot.bottom }
+  }
+}
+
+// The elevations that a place's clearance depends on: the two supports' tops, and the ground there.
+spec data Elevations { start: Fraction, end: Fraction, ground: Fraction }
+
+spec fn elevations_at(span: Span, ground: Profile, place: Int) -> Elevations {
+  Elevations {
+    start: top_elevation(span.start, ground),
+    end: top_elevation(span.end, ground),
+    ground: ground_at(ground.points, place),
+  }
+}
+
 // The straight line between the supports, less the sag, the ground, any bulge and this height.
-spec fn headroom(span: Span, radio: Radio?, ground: Fraction, place: Int, height: Int) -> Fraction {
+spec fn headroom(
+  span: Span,
+  radio: Radio?,
+  given: Elevations,
+  place: Int,
+  height: Int,
+) -> Fraction {
   opaque
 
   (a, b) = (place - span.start.distance, span.end.distance - place)
-  square = (a + b) * (a + b)
-  wire = (span.start.elevation * b + span.end.elevation * a) * (a + b) - 4 * span.sag * a * b
-  rest = Fraction { top: wire - height * square, bottom: square }.minus(ground)
+  Elevations { start, end, ground } = given
+  (square, bottoms) = ((a + b) * (a + b), start.bottom * end.bottom)
+  chord = start.top * end.bottom * b + end.top * start.bottom * a
+  wire = chord * (a + b) - 4 * span.sag * a * b * bottoms
+  rest = Fraction { top: wire - height * square * bottoms, bottom: square * bottoms }.minus(ground)
   link = radio else return rest
   rest.minus(Fraction { top: a * b, bottom: 200_000 * link.earth_radius_km })
 }
@@ -43,17 +71,17 @@ spec fn zone_squared(span: Span, radio: Radio?, place: Int) -> Fraction {
   Fraction { top: 10_800 * a * b, bottom: link.megahertz * (a + b) }
 }
 
-// Whether the true clearance at this place, over ground at this elevation, is at least `height`.
-spec fn clears_over(span: Span, radio: Radio?, ground: Fraction, place: Int, height: Int) -> Bool {
+// Whether the true clearance at this place, with these elevations, is at least `height`.
+spec fn clears_over(span: Span, radio: Radio?, given: Elevations, place: Int, height: Int) -> Bool {
   opaque
 
-  headroom(span, radio, ground, place, height).reaches_root(zone_squared(span, radio, place))
+  headroom(span, radio, given, place, height).reaches_root(zone_squared(span, radio, place))
 }
 
 // Whether the true clearance at this place is at least `height`. If that's the need, and this is
 // false, the place is short.
 pub spec fn is_clear(span: Span, radio: Radio?, ground: Profile, place: Int, height: Int) -> Bool {
-  clears_over(span, radio, ground_at(ground.points, place), place, height)
+  clears_over(span, radio, elevations_at(span, ground, place), place, height)
 }
 
 pub spec fn is_clear_between(
@@ -119,7 +147,7 @@ pub spec fn is_row_of(
 }
 
 // Whether `was` is the least clearance over the earlier survey, rounded down, or is none because no
-// such survey covers these places.
+// such survey covers these places and each support that's given by its height.
 pub spec fn is_former_least(
   was: Clearance?,
   span: Span,
@@ -128,7 +156,11 @@ pub spec fn is_former_least(
   from: Int,
   to: Int,
 ) -> Bool {
-  if earlier is some(survey) and survey.first().distance <= from and to <= survey.last().distance {
+  first = if span.start.level is :height(_) { span.start.distance } else { from }
+  last = if span.end.level is :height(_) { span.end.distance } else { to }
+  if earlier is some(survey)
+      and survey.first().distance <= first
+      and last <= survey.last().distance {
     was is some(least)
       and is_clear_between(span, radio, survey, from, to, least)
       and not is_clear_between(span, radio, survey, from, to, least + 1)

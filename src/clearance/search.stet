@@ -68,6 +68,8 @@ fn Stretch.boundary_near(
 // A stretch's clearance is about height + tilt × a - bend × a × b - √(zone × a × b).
 data Curve { start: Centimetres, length: F64, height: F64, tilt: F64, bend: F64, zone: F64 }
 
+fn Top.fraction(self) -> F64 { F64(@remainder) / F64(@divisor) }
+
 fn Stretch.curve(self) -> Curve {
   length = F64(@span.length())
   grade = F64(@incline.rise) / F64(@incline.run)
@@ -80,9 +82,10 @@ fn Stretch.curve(self) -> Curve {
   Curve {
     start: @span.start.distance,
     length,
-    height: F64(@span.start.elevation - @incline.sample.elevation)
+    height: F64(@start.whole - @incline.sample.elevation)
+      + @start.fraction()
       - grade * F64(@span.start.distance - @incline.sample.distance),
-    tilt: F64(@span.end.elevation - @span.start.elevation) / length - grade,
+    tilt: (F64(@end.whole - @start.whole) + @end.fraction() - @start.fraction()) / length - grade,
     bend: 4.0 * F64(@span.sag) / (length * length) + bulge,
     zone,
   }

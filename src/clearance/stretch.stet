@@ -23,8 +23,45 @@ fn incline_at(ground: Profile, distance: Centimetres) -> Incline {
   Incline { sample, rise: next.elevation - sample.elevation, run: next.distance - sample.distance }
 }
 
+// The ground's elevation at this place, times the run.
+fn Incline.scaled_elevation(self, place: Centimetres) -> i128 {
+  claim result == @elevation_at(place).top
+
+  i128(@sample.elevation) * @run + i128(@rise) * (place - @sample.distance)
+}
+
+// The elevation of a support's top is whole + remainder / divisor. The ground under it is seldom at
+// a whole centimetre, and rounding that either way would change which places are short.
+data Top { whole: Elevation, remainder: Int, divisor: Run } where 0 <= remainder < divisor
+type Elevation = Int where -max_centimetres <= it <= 2 * max_centimetres
+
+fn top_of(support: Support, ground: Profile) -> Top {
+  require can_stand(support, ground)
+
+  claim result.elevation() == top_elevation(support, ground)
+
+  match support.level {
+    :elevation(elevation) => Top { whole: elevation, remainder: 0, divisor: 1 }
+    :height(height) => {
+      incline = incline_at(ground, support.distance)
+      scaled = incline.scaled_elevation(support.distance)
+      foot = Centimetres.of(scaled.floor_div(incline.run)) else panic("it's between two samples")
+      remainder = Int(scaled.floor_mod(incline.run))
+      Top { whole: foot + height, remainder, divisor: incline.run }
+    }
+  }
+}
+
 // Some of a span's places, over ground that's straight. Both ends are included.
-data Stretch { span: Span, radio: Radio?, incline: Incline, from: Centimetres, to: Centimetres }
+data Stretch {
+  span: Span,
+  start: Top,
+  end: Top,
+  radio: Radio?,
+  incline: Incline,
+  from: Centimetres,
+  to: Centimetres,
+}
   where span.start.distance <= from <= to <= span.end.distance,
     incline.sample.distance <= from,
     to < incline.sample.distance + incline.run
@@ -37,13 +74,16 @@ fn stretch_from(
   from: Centimetres,
   limit: Centimetres,
 ) -> Stretch {
-  require span.start.distance <= from <= limit <= span.end.distance, ground.reaches(from, limit)
+  require span.start.distance <= from <= limit <= span.end.distance
+  require can_check(span, ground, from, limit)
 
   claim result.span == span and result.radio == radio and result.from == from and result.to <= limit
   claim result.lies_on(ground)
 
   incline = incline_at(ground, from)
-  Stretch { span, radio, incline, from, to: min(limit, incline.sample.distance + incline.run - 1) }
+  to = min(limit, incline.sample.distance + incline.run - 1)
+  (start, end) = (top_of(span.start, ground), top_of(span.end, ground))
+  Stretch { span, start, end, radio, incline, from, to }
 }
 
 type Side = Int where 0 <= it <= max_span
@@ -70,39 +110,50 @@ fn Stretch.combine(self, wire: i128, ground: i128, bulge: Int) -> Integer {
     .sub(Integer.from_i128(i128(square) * @incline.run).mul_int(bulge))
 }
 
-// What a centimetre is in the units of `combine`.
+// Adds the tops' remainders to a result of `combine`, each as a weight / L² of itself, and
+// multiplies the sum by both tops' divisors.
+fn Stretch.refine(self, take coarse: Integer, start_weight: Int, end_weight: Int) -> Integer {
+  claim result.value() == @refined((old coarse).value(), start_weight, end_weight)
+
+  if @start.divisor == 1 and @end.divisor == 1 { return coarse }
+  whole = coarse.mul_int(@start.divisor).mul_int(@end.divisor)
+  if start_weight == 0 and end_weight == 0 { return whole }
+  flat = Integer.from_i128(i128(@start.remainder) * @end.divisor)
+    .mul_int(start_weight)
+    .add(Integer.from_i128(i128(@end.remainder) * @start.divisor).mul_int(end_weight))
+    .mul_int(@incline.run)
+  radio = @radio else return whole.add(flat)
+  whole.add(flat.mul_int(radio.earth_radius_km).mul_int(200_000))
+}
+
+// What a centimetre is in the units of `refine`.
 fn Stretch.scale(self) -> Integer {
   claim result.value() == @exact_scale()
 
   flat = Integer.from_i128(i128(@span.length() * @span.length()) * @incline.run)
-  radio = @radio else return flat
-  flat.mul_int(radio.earth_radius_km).mul_int(200_000)
+  radio = @radio else return @refine(flat, 0, 0)
+  @refine(flat.mul_int(radio.earth_radius_km).mul_int(200_000), 0, 0)
 }
 
-// How far the wire is above this height, times L².
-fn wire_above(span: Span, a: Side, b: Side, height: Clearance) -> i128 {
+// How far the wire is above this height, times L², leaving out the tops' remainders.
+fn Stretch.wire_above(self, a: Side, b: Side, height: Clearance) -> i128 {
   claim result
-    == ((span.start.elevation - height) * b + (span.end.elevation - height) * a) * (a + b)
-      - span.sag * 4 * (a * b)
+    == ((@start.whole - height) * b + (@end.whole - height) * a) * (a + b) - @span.sag * 4 * (a * b)
 
-  i128(span.start.elevation - height) * (b * (a + b))
-    + i128(span.end.elevation - height) * (a * (a + b))
-    - i128(span.sag * 4) * (a * b)
+  i128(@start.whole - height) * (b * (a + b))
+    + i128(@end.whole - height) * (a * (a + b))
+    - i128(@span.sag * 4) * (a * b)
 }
 
-// How far the clearance exceeds this height, before the Fresnel zone, in the units of `combine`.
+// How far the clearance exceeds this height, before the Fresnel zone, in the units of `refine`.
 fn Stretch.room(self, place: Centimetres, height: Clearance) -> Integer {
   require @from <= place <= @to
 
   claim result.value() == @exact_room(place, height)
 
   (a, b) = @sides(place)
-  @combine(
-    wire_above(@span, a, b, height),
-    i128(@incline.sample.elevation) * @incline.run
-      + i128(@incline.rise) * (place - @incline.sample.distance),
-    a * b,
-  )
+  coarse = @combine(@wire_above(a, b, height), @incline.scaled_elevation(place), a * b)
+  @refine(coarse, b * @span.length(), a * @span.length())
 }
 
 // Whether the unrounded clearance is at least this height.

@@ -5,14 +5,24 @@ spec fn Incline.elevation_at(self, place: Int) -> Fraction {
   Fraction { top: @sample.elevation * @run + @rise * (place - @sample.distance), bottom: @run }
 }
 
+spec fn Top.elevation(self) -> Fraction {
+  Fraction { top: @whole * @divisor + @remainder, bottom: @divisor }
+}
+
+spec fn Stretch.elevations_at(self, place: Int) -> Elevations {
+  Elevations {
+    start: @start.elevation(),
+    end: @end.elevation(),
+    ground: @incline.elevation_at(place),
+  }
+}
+
 spec fn Stretch.is_clear(self, place: Int, height: Int) -> Bool {
-  clears_over(@span, @radio, @incline.elevation_at(place), place, height)
+  clears_over(@span, @radio, @elevations_at(place), place, height)
 }
 
 spec fn Stretch.lies_on(self, ground: Profile) -> Bool {
-  every place in @from..@to + 1 {
-    ground_at(ground.points, place) == @incline.elevation_at(place)
-  }
+  every place in @from..@to + 1 { elevations_at(@span, ground, place) == @elevations_at(place) }
 }
 
 spec fn Stretch.length(self) -> Int { @span.end.distance - @span.start.distance }
@@ -28,12 +38,19 @@ spec fn Stretch.combined(self, wire: Int, ground: Int, bulge: Int) -> Int {
   flat * radio.earth_radius_km * 200_000 - square * @incline.run * bulge
 }
 
-spec fn Stretch.exact_scale(self) -> Int { @combined(@length() * @length(), 0, 0) }
+spec fn Stretch.refined(self, coarse: Int, start_weight: Int, end_weight: Int) -> Int {
+  remainders =
+    @start.remainder * @end.divisor * start_weight + @end.remainder * @start.divisor * end_weight
+  coarse * @start.divisor * @end.divisor + @combined(remainders, 0, 0)
+}
+
+spec fn Stretch.exact_scale(self) -> Int { @refined(@combined(@length() * @length(), 0, 0), 0, 0) }
 
 spec fn Stretch.exact_room(self, place: Int, height: Int) -> Int {
   (a, b) = (place - @span.start.distance, @span.end.distance - place)
-  chord = (@span.start.elevation - height) * b + (@span.end.elevation - height) * a
-  @combined(chord * @length() - @span.sag * 4 * (a * b), @incline.elevation_at(place).top, a * b)
+  chord = (@start.whole - height) * b + (@end.whole - height) * a
+  wire = chord * @length() - @span.sag * 4 * (a * b)
+  @refined(@combined(wire, @incline.elevation_at(place).top, a * b), b * @length(), a * @length())
 }
 
 // Whether room ≥ √(square / divisor).
@@ -41,7 +58,7 @@ spec fn exceeds_root(room: Int, square: Int, divisor: Int) -> Bool {
   room >= 0 and room * room * divisor >= square
 }
 
-// The zone is √(zone_weight × a × b / zone_divisor), in the units of `combine`.
+// The zone is √(zone_weight × a × b / zone_divisor), in the units of `refine`.
 spec fn Stretch.zone_weight(self) -> Int {
   if @radio is none { 0 } else { @exact_scale() * @exact_scale() * 10_800 }
 }
@@ -57,8 +74,7 @@ proof fn clear_by_room(stretch: Stretch, place: Int, height: Int) {
     stretch.zone_divisor(),
   )
 
-  ground = stretch.incline.elevation_at(place)
-  room = headroom(stretch.span, stretch.radio, ground, place, height)
+  room = headroom(stretch.span, stretch.radio, stretch.elevations_at(place), place, height)
   zone = zone_squared(stretch.span, stretch.radio, place)
   prove room.top == stretch.exact_room(place, height) by { cases stretch.radio is none }
   prove room.bottom == stretch.exact_scale() by { cases stretch.radio is none }

@@ -1,8 +1,8 @@
 // Reads the supports of a line from CSV, with a row such as `30000,11900,600` for each.
 pub module
 
-import geometry { Centimetres, Point }
-import clearance/line { Sag, Span, max_span }
+import geometry { Centimetres }
+import clearance/line { Sag, Span, Support, max_span }
 import ./profile_csv { lines_of, number_in }
 
 pub table Problem | message: LogLine {
@@ -27,19 +27,17 @@ pub LineError is Shown {
 }
 
 // The sag is that of the span which starts here.
-data Support { point: Point, sag: Sag }
+data Row { support: Support, sag: Sag }
 
-spec fn supports_in(lines: [[u8]]) -> [Support] {
-  lines.filter_map(line => support_in(line.trim()))
-}
+spec fn supports_in(lines: [[u8]]) -> [Row] { lines.filter_map(line => support_in(line.trim())) }
 
 // The support that a row stands for: a distance, an elevation and a sag, with commas between them.
-spec fn support_in(row: [u8]) -> Support? {
+spec fn support_in(row: [u8]) -> Row? {
   (first, some(rest)) = row.cut(',') else return none
   (second, some(third)) = rest.cut(',') else return none
-  point = Point { distance: try number_in(first), elevation: try number_in(second) }
+  support = Support { distance: try number_in(first), level: :elevation(try number_in(second)) }
   sag = try number_in(third)
-  if sag < 0 { none } else { Support { point, sag } }
+  if sag < 0 { none } else { Row { support, sag } }
 }
 
 spec fn is_accepted(row: [u8]) -> Bool {
@@ -47,11 +45,11 @@ spec fn is_accepted(row: [u8]) -> Bool {
 }
 
 // Whether there's a span from each support to the next, with the first one's sag.
-spec fn joins(spans: [Span], supports: [Support]) -> Bool {
+spec fn joins(spans: [Span], supports: [Row]) -> Bool {
   spans.size == max(supports.size - 1, 0) and every i, span in spans {
-    span.start == supports[i].point
+    span.start == supports[i].support
       and span.sag == supports[i].sag
-      and span.end == supports[i + 1].point
+      and span.end == supports[i + 1].support
   }
 }
 
@@ -65,8 +63,8 @@ pub fn parse(input: [u8]) -> List<Span> fails LineError {
     every line in lines_of(input) { is_accepted(line.trim()) }
   }
 
-  spec var supports: [Support] = []
-  var spans = List<Span>(), previous: Support? = none
+  spec var supports: [Row] = []
+  var spans = List<Span>(), previous: Row? = none
   var has_header = false, line_number = 0, last_row = 0
   for raw_line in (input.strip_prefix("\u{feff}") else input).split('\n') {
     invariant supports + supports_in(_rest.remaining()) == supports_in(lines_of(input))
@@ -114,22 +112,22 @@ fn fields_of(row: [u8]) -> ([u8], [u8], [u8])? {
 }
 
 // Returns this row's support, and adds the span that ends there, unless it's the first.
-fn add_support(edit spans: List<Span>, previous: Support?, row: [u8]) -> Support {
-  support = parse_support(row)
-  start = previous else return support
-  length = support.point.distance - start.point.distance
+fn add_support(edit spans: List<Span>, previous: Row?, row: [u8]) -> Row {
+  end = parse_support(row)
+  start = previous else return end
+  length = end.support.distance - start.support.distance
   if length <= 0 { fail Problem.out_of_order }
   if length > max_span { fail Problem.too_long }
-  spans.push(Span { start: start.point, end: support.point, sag: start.sag })
-  support
+  spans.push(Span { start: start.support, end: end.support, sag: start.sag })
+  end
 }
 
-fn parse_support(row: [u8]) -> Support {
+fn parse_support(row: [u8]) -> Row {
   claim if succeeds { support_in(row) == result }
 
   (distance, elevation, sag) = fields_of(row) else fail Problem.not_a_support
-  point = Point { distance: parse_number(distance), elevation: parse_number(elevation) }
-  Support { point, sag: Sag.of(parse_number(sag)) else fail Problem.negative_sag }
+  support = Support { distance: parse_number(distance), level: :elevation(parse_number(elevation)) }
+  Row { support, sag: Sag.of(parse_number(sag)) else fail Problem.negative_sag }
 }
 
 fn parse_number(field: [u8]) -> Centimetres {

@@ -1,17 +1,19 @@
 const header = "distance_cm,elevation_cm,sag_cm\n"
 
-fn point(distance: Centimetres, elevation: Centimetres) -> Point { Point { distance, elevation } }
+fn top(distance: Centimetres, elevation: Centimetres) -> Support {
+  Support { distance, level: :elevation(elevation) }
+}
 
 test "each span has the sag of the row that starts it" {
   expect parse("{header}0,11600,800\n30000,11900,600\n60000,12000,0\n") == [
-    Span { start: point(0, 11600), end: point(30000, 11900), sag: 800 },
-    Span { start: point(30000, 11900), end: point(60000, 12000), sag: 600 },
+    Span { start: top(0, 11600), end: top(30000, 11900), sag: 800 },
+    Span { start: top(30000, 11900), end: top(60000, 12000), sag: 600 },
   ]
 }
 
 test "a spreadsheet's mark, capitals, spaces and line endings are accepted" {
   expect parse("\u{feff}\r\nDistance_CM, Elevation_cm ,SAG_cm\r\n-5, +7,03\r\n\r\n 010 ,-2, -0")
-    == [Span { start: point(-5, 7), end: point(10, -2), sag: 3 }]
+    == [Span { start: top(-5, 7), end: top(10, -2), sag: 3 }]
 }
 
 test "the header has to be there, with these three names" {
@@ -33,7 +35,7 @@ test "a row that isn't three whole numbers is refused" {
 test "a number may have 18 digits and no more" {
   far = 999_999_999_999_999_999
   expect parse("{header}{far - 1},{-far},{far}\n{far},{far},0")
-    == [Span { start: point(far - 1, -far), end: point(far, far), sag: far }]
+    == [Span { start: top(far - 1, -far), end: top(far, far), sag: far }]
   row = each("{far + 1},0,0", "0,{-far - 1},0", "0,0,{far + 1}")
   expect parse("{header}{row}") fails LineError.bad_row(2, :too_large)
 }
