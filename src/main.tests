@@ -106,6 +106,7 @@ test "a survey that can't be read stores nothing" with scenarios {
 }
 
 const line_header = "distance_cm,elevation_cm,sag_cm\n"
+const height_header = "distance_cm,height_cm,sag_cm\n"
 const row_columns = "from_cm,to_cm,least_cm,at_cm,verdict"
 const radio_link = "{line_header}45000,13700,0\n2100000,12700,0\n"
 
@@ -191,6 +192,81 @@ test "a revision of one sample covers a breach at just that distance" with scena
       == found_short("{row_columns},was_cm\n20,20,-1,20,short,4\n")
     expect run_command("db clearance hill - -r 1 --breaches --since 3 --need 1", input: line)
       == found_short("{row_columns},was_cm\n19,21,-1,20,short,\n")
+  })
+}
+
+const poles = "{height_header}0,1600,700\n25000,1500,400\n45000,1000,300\n60000,1200,0\n"
+
+test "heights stand on the checked revision, and for was_cm on the other" with scenarios {
+  with_vale(() => {
+    write_file("poles.csv", poles)
+    expect run_command("db clearance vale poles.csv -r 1 --need 600") == printed(
+      "{row_columns}\n0,25000,949,12054,ok\n25000,45000,799,37917,ok\n45000,60000,791,51250,ok\n"
+    )
+
+    columns = "{row_columns},was_cm\n"
+    expect run_command("db clearance vale poles.csv --need 600 --since 1") == found_short(
+      "{columns}0,25000,949,12054,ok,949\n"
+        + "25000,45000,475,40000,short,799\n45000,60000,428,48000,short,791\n"
+    )
+    expect run_command("db clearance vale poles.csv --need 600 --breaches --since 1")
+      == found_short("{columns}35979,41007,475,40000,short,799\n47044,53647,428,48000,short,791\n")
+  })
+}
+
+test "with heights, was_cm is empty unless the other revision covers both supports" with scenarios {
+  with_vale(() => {
+    columns = "{row_columns},was_cm\n"
+    link = "Distance_cm, HEIGHT_CM, sag_cm\n45000,2900,0\n2100000,2700,0\n"
+    expect run_command(
+      "db clearance vale - --radio 6000 --earth 4247 --breaches --since 1",
+      input: link,
+    ) == found_short("{columns}886521,1464846,-541,1200000,short,\n")
+
+    // The breach is just the hilltop, so its was_cm leaves out the later survey's peak at 10.
+    expect run_command("db import hill hill.csv").exit_code == 0
+    (from, to, was) = each((0, 40, "4"), (1, 40, ""), (0, 39, ""))
+    expect run_command("db import hill -", input: "{from},0\n10,90\n20,35\n{to},0").exit_code == 0
+    line = "{height_header}0,39,0\n40,39,0"
+    expect run_command("db clearance hill - -r 1 --breaches --since 2", input: line)
+      == found_short("{columns}20,20,-1,20,short,{was}\n")
+  })
+}
+
+test "a span's was_cm is its least_cm over that revision" with scenarios {
+  with_vale(() => {
+    write_file("poles.csv", "{height_header}7,1600,700\n25013,1500,400\n44999,0,3\n1999999,900,0")
+    check = "db clearance vale poles.csv {each("--need 600", "--radio 6000 --earth 4247")}"
+    (checked, other) = each((1, 2), (2, 1))
+    now = run_command("{check} -r {checked} --since {other}").stdout.lines()
+    before = run_command("{check} -r {other}").stdout.lines()
+    expect now.size == 4 and before.size == 4
+    for row in 1..4 {
+      expect now[row].split(',').get(5) == before[row].split(',').get(2)
+    }
+  })
+}
+
+test "a bad line of heights, or one that goes beyond the survey, is refused" with scenarios {
+  with_vale(() => {
+    expect run_command("db clearance vale -", input: "{height_header}0,0,0\n20000,-1,0\n")
+      == refusal(1, "line 3: a height can't be negative")
+    both = "{height_header}{line_header}0,11600,0\n20000,11600,0\n"
+    expect run_command("db clearance vale -", input: both) == refusal(
+      1,
+      "line 2: a file can't have both the header for elevations and the one for heights",
+    )
+    for heading in ["", "distance_cm,top_cm,sag_cm\n"] {
+      expect run_command("db clearance vale -", input: "{heading}0,0,0\n5,0,0") == refusal(
+        1,
+        "line 1: expected the header distance_cm,elevation_cm,sag_cm or distance_cm,height_cm,sag_cm",
+      )
+    }
+
+    for rows in ["-1,0,0\n5,0,0", "0,0,0\n2000001,0,0"] {
+      expect run_command("db clearance vale - -r 1 --since 2", input: "{height_header}{rows}")
+        == refusal(1, "the line goes beyond the survey, which runs from 0 to 2000000")
+    }
   })
 }
 

@@ -2,15 +2,18 @@
 pub module
 
 import geometry { Centimetres }
-import clearance/line { Sag, Span, Support, max_span }
+import clearance/line { Height, Level, Sag, Span, Support, max_span }
 import ./profile_csv { lines_of, number_in }
 
 pub table Problem | message: LogLine {
-  no_header       | "expected the header distance_cm,elevation_cm,sag_cm"
+  no_header       | "expected the header distance_cm,elevation_cm,sag_cm or distance_cm,height_cm,sag_cm"
+  other_header    | "a file can't have both the header for elevations and the one for heights"
   not_a_support   | "expected a distance, an elevation and a sag in whole centimetres, as in 0,900,50"
+  not_a_pole      | "expected a distance, a height and a sag in whole centimetres, as in 0,900,50"
   too_large       | "a number has more than 18 digits"
   out_of_order    | "the distance has to be greater than the one before"
   too_long        | "a span can't be longer than 100,000,000 cm"
+  negative_height | "a height can't be negative"
   negative_sag    | "a sag can't be negative"
   last_sag        | "the last support starts no span, so its sag has to be 0"
 }
@@ -26,22 +29,48 @@ pub LineError is Shown {
   }
 }
 
+// What the header says that the second column holds, and what to say of a row that can't be read.
+table Column | bad_row: Problem {
+  elevations | :not_a_support
+  heights    | :not_a_pole
+}
+
 // The sag is that of the span which starts here.
 data Row { support: Support, sag: Sag }
 
-spec fn supports_in(lines: [[u8]]) -> [Row] { lines.filter_map(line => support_in(line.trim())) }
-
-// The support that a row stands for: a distance, an elevation and a sag, with commas between them.
-spec fn support_in(row: [u8]) -> Row? {
-  (first, some(rest)) = row.cut(',') else return none
-  (second, some(third)) = rest.cut(',') else return none
-  support = Support { distance: try number_in(first), level: :elevation(try number_in(second)) }
-  sag = try number_in(third)
-  if sag < 0 { none } else { Row { support, sag } }
+spec fn supports_in(lines: [[u8]], column: Column) -> [Row] {
+  lines.filter_map(line => support_in(line.trim(), column))
 }
 
-spec fn is_accepted(row: [u8]) -> Bool {
-  row.size == 0 or is_header(row) or support_in(row) is not none
+// The support that a row stands for: a distance, a level and a sag, with commas between them.
+spec fn support_in(row: [u8], column: Column) -> Row? {
+  (first, some(rest)) = row.cut(',') else return none
+  (second, some(third)) = rest.cut(',') else return none
+  (distance, number, sag) = (try number_in(first), try number_in(second), try number_in(third))
+  if sag < 0 or (column is :heights and number < 0) { return none }
+  level: Level = if column is :heights { :height(number) } else { :elevation(number) }
+  Row { support: Support { distance, level }, sag }
+}
+
+spec fn is_header(row: [u8], column: Column) -> Bool {
+  (first, some(rest)) = row.cut(',') else return false
+  (second, some(third)) = rest.cut(',') else return false
+  first.trim().equals_no_case_ascii("distance_cm")
+    and second.trim()
+      .equals_no_case_ascii(if column is :heights { "height_cm" } else { "elevation_cm" })
+    and third.trim().equals_no_case_ascii("sag_cm")
+}
+
+spec fn is_accepted(row: [u8], column: Column) -> Bool {
+  row.size == 0 or is_header(row, column) or support_in(row, column) is not none
+}
+
+// Whether these lines have this column's header, and the spans are their rows, read as it says. No
+// line is passed over unless it's blank or that same header.
+spec fn is_read_as(spans: [Span], lines: [[u8]], column: Column) -> Bool {
+  (any line in lines { is_header(line.trim(), column) })
+    and joins(spans, supports_in(lines, column))
+    and every line in lines { is_accepted(line.trim(), column) }
 }
 
 // Whether there's a span from each support to the next, with the first one's sag.
@@ -55,34 +84,44 @@ spec fn joins(spans: [Span], supports: [Row]) -> Bool {
 
 pub fn parse(input: [u8]) -> List<Span> fails LineError {
   claim if succeeds {
-    result.size > 0 and joins(result, supports_in(lines_of(input)))
-  }
-
-  // No row is passed over unless it's blank or the header.
-  claim if succeeds {
-    every line in lines_of(input) { is_accepted(line.trim()) }
+    result.size > 0 and any column: Column { is_read_as(result, lines_of(input), column) }
   }
 
   spec var supports: [Row] = []
   var spans = List<Span>(), previous: Row? = none
-  var has_header = false, line_number = 0, last_row = 0
+  var column: Column? = none, line_number = 0, last_row = 0
   for raw_line in (input.strip_prefix("\u{feff}") else input).split('\n') {
-    invariant supports + supports_in(_rest.remaining()) == supports_in(lines_of(input))
     invariant joins(spans, supports) and previous == supports.last()
     invariant line_number + _rest.remaining().size == lines_of(input).size and 0 <= line_number
     invariant _rest.remaining() == lines_of(input)[line_number..]
-    invariant every done in lines_of(input)[..line_number] { is_accepted(done.trim()) }
+    invariant match column {
+      some(known) => any done in lines_of(input) { is_header(done.trim(), known) }
+      none => previous is none
+    }
+
+    // Until the header comes, either column is possible.
+    invariant every possible: Column {
+      if column is none or column == possible {
+        supports + supports_in(_rest.remaining(), possible)
+            == supports_in(lines_of(input), possible)
+          and every done in lines_of(input)[..line_number] { is_accepted(done.trim(), possible) }
+      }
+    }
 
     line_number += 1
     row = raw_line.trim()
     if row.is_empty() { continue }
-    if previous is none and is_header(row) {
-      has_header = true
-      continue
+    if column_named_by(row) is some(named) {
+      if column is some(first) and first != named {
+        fail LineError.bad_row(line_number, :other_header)
+      }
+
+      column = named
+      if previous is none { continue }
     }
 
-    if not has_header { fail LineError.bad_row(line_number, :no_header) }
-    support = add_support(edit spans, previous, row) catch problem {
+    known = column else fail LineError.bad_row(line_number, :no_header)
+    support = add_support(edit spans, previous, row, known) catch problem {
       fail LineError.bad_row(line_number, problem)
     }
 
@@ -96,14 +135,18 @@ pub fn parse(input: [u8]) -> List<Span> fails LineError {
   spans
 }
 
-fn is_header(row: [u8]) -> Bool {
-  claim if result { support_in(row) is none }
+// Returns none unless the row is a header.
+fn column_named_by(row: [u8]) -> Column? {
+  claim every column: Column { (result == column) == is_header(row, column) }
+  claim every column: Column { result is none or support_in(row, column) is none }
 
-  (distance, elevation, sag) = fields_of(row) else return false
-  distance.trim().equals_no_case_ascii("distance_cm")
-    and elevation.trim().equals_no_case_ascii("elevation_cm")
-    and sag.trim().equals_no_case_ascii("sag_cm")
+  (distance, level, sag) = try fields_of(row)
+  if not is_name(distance, "distance_cm") or not is_name(sag, "sag_cm") { return none }
+  if is_name(level, "elevation_cm") { return :elevations }
+  if is_name(level, "height_cm") { :heights } else { none }
 }
+
+fn is_name(field: [u8], name: Str) -> Bool { field.trim().equals_no_case_ascii(name) }
 
 fn fields_of(row: [u8]) -> ([u8], [u8], [u8])? {
   (first, some(rest)) = row.cut(',') else return none
@@ -112,8 +155,8 @@ fn fields_of(row: [u8]) -> ([u8], [u8], [u8])? {
 }
 
 // Returns this row's support, and adds the span that ends there, unless it's the first.
-fn add_support(edit spans: List<Span>, previous: Row?, row: [u8]) -> Row {
-  end = parse_support(row)
+fn add_support(edit spans: List<Span>, previous: Row?, row: [u8], column: Column) -> Row {
+  end = parse_support(row, column)
   start = previous else return end
   length = end.support.distance - start.support.distance
   if length <= 0 { fail Problem.out_of_order }
@@ -122,16 +165,29 @@ fn add_support(edit spans: List<Span>, previous: Row?, row: [u8]) -> Row {
   end
 }
 
-fn parse_support(row: [u8]) -> Row {
-  claim if succeeds { support_in(row) == result }
+fn parse_support(row: [u8], column: Column) -> Row {
+  claim if succeeds { support_in(row, column) == result }
 
-  (distance, elevation, sag) = fields_of(row) else fail Problem.not_a_support
-  support = Support { distance: parse_number(distance), level: :elevation(parse_number(elevation)) }
-  Row { support, sag: Sag.of(parse_number(sag)) else fail Problem.negative_sag }
+  (distance, level, sag) = fields_of(row) else fail column.bad_row
+  Row {
+    support: Support {
+      distance: parse_number(distance, column),
+      level: parse_level(level, column),
+    },
+    sag: Sag.of(parse_number(sag, column)) else fail Problem.negative_sag,
+  }
 }
 
-fn parse_number(field: [u8]) -> Centimetres {
+fn parse_level(field: [u8], column: Column) -> Level {
+  number = parse_number(field, column)
+  match column {
+    :elevations => :elevation(number)
+    :heights => :height(Height.of(number) else fail Problem.negative_height)
+  }
+}
+
+fn parse_number(field: [u8], column: Column) -> Centimetres {
   profile_csv.parse_number(field) catch problem {
-    fail if problem is :too_large { Problem.too_large } else { Problem.not_a_support }
+    fail if problem is :too_large { Problem.too_large } else { column.bad_row }
   }
 }

@@ -1,7 +1,12 @@
 const header = "distance_cm,elevation_cm,sag_cm\n"
+const height_header = "distance_cm,height_cm,sag_cm\n"
 
 fn top(distance: Centimetres, elevation: Centimetres) -> Support {
   Support { distance, level: :elevation(elevation) }
+}
+
+fn pole(distance: Centimetres, height: Height) -> Support {
+  Support { distance, level: :height(height) }
 }
 
 test "each span has the sag of the row that starts it" {
@@ -23,6 +28,9 @@ test "the header has to be there, with these three names" {
     "distance_cm,elevation_cm",
     "distance_cm,sag_cm,elevation_cm",
     "distance_cm,elevation_cm,sag_cm,note",
+    "distance_cm,height,sag_cm",
+    "distance_cm,height_cm",
+    "distance_cm,height_cm,elevation_cm,sag_cm",
   )
   expect parse("\n{heading}\n0,0,0\n1,0,0") fails LineError.bad_row(2, :no_header)
 }
@@ -53,4 +61,37 @@ test "no sag is negative, and the last is 0" {
 
 test "there have to be two supports" {
   expect parse(each("", "\n \n", header, "{header}0,0,0\n")) fails LineError.too_few_supports
+}
+
+test "the header for heights makes every level a height" {
+  heading = each(
+    height_header,
+    "\u{feff}\r\n Distance_CM, HEIGHT_cm ,SAG_cm\r\n",
+    "{height_header}{height_header}",
+  )
+  expect parse("{heading}-5,1600,700\n25000,0,400\n45000,-0,0") == [
+    Span { start: pole(-5, 1600), end: pole(25000, 0), sag: 700 },
+    Span { start: pole(25000, 0), end: pole(45000, 0), sag: 400 },
+  ]
+}
+
+test "a height isn't negative, and has at most 18 digits" {
+  expect parse("{height_header}0,-1,0\n5,0,0") fails LineError.bad_row(2, :negative_height)
+  expect parse("{height_header}0,0,0\n\n5,-1,0") fails LineError.bad_row(4, :negative_height)
+  far = 999_999_999_999_999_999
+  expect parse("{height_header}0,{far},0\n5,0,0")[0].start == pole(0, far)
+  expect parse("{height_header}0,{far + 1},0\n5,0,0") fails LineError.bad_row(2, :too_large)
+}
+
+test "a row of heights that isn't three whole numbers is refused in its own words" {
+  row = each("5,1", "x,1,0", "5,1.5,0", "5,1,0,0", height_header)
+  expect parse("{height_header}0,0,0\n{row}\n9,0,0") fails LineError.bad_row(3, :not_a_pole)
+}
+
+test "a file with both headers is refused where the other one first appears" {
+  (first, other) = each((header, height_header), (height_header, header))
+  rows = ["\n", "0,0,7\n", "5,0,0\n"]
+  count = each(0..=3)
+  input = "{first}{rows[..count].join("")}{other.upper_ascii()}{rows[count..].join("")}{other}"
+  expect parse(input) fails LineError.bad_row(count + 2, :other_header)
 }
