@@ -1,11 +1,11 @@
 // Finds how close a span comes to the ground.
 pub module
 
-part rules, stretch, stretch_proofs, search, lowest, lowest_proofs, breaches
+part rules, rules_proofs, stretch, stretch_proofs, search, lowest, lowest_proofs, breaches
 
 import big { Integer }
 import geometry { Centimetres, Point, Profile, max_centimetres }
-import ./line { Radio, Span, Support, max_span }
+import ./line { Height, Radio, Span, Support, max_span }
 
 // An elevation, a height and a sag each have 18 digits at most, and the bulge and the zone far
 // fewer.

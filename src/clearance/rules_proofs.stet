@@ -1,0 +1,101 @@
+// What follows from the rules, for the people who give their supports by height.
+part of clearance
+
+// A height is never taken for an elevation: wherever the support stands, and however high the
+// ground is there, the clearance at the support is just its height.
+pub proof fn clears_own_height(
+  span: Span,
+  radio: Radio?,
+  ground: Profile,
+  support: Support,
+  height: Height,
+  need: Int,
+) {
+  require support == span.start or support == span.end, support.level == :height(height)
+  claim is_clear(span, radio, ground, support.distance, need) == (need <= height)
+
+  given = elevations_at(span, ground, support.distance)
+  headroom_by_height(span, radio, given, support.distance, height, need)
+  headroom_at_support(span, radio, given, support.distance, height)
+}
+
+proof fn headroom_at_support(
+  span: Span,
+  radio: Radio?,
+  given: Elevations,
+  place: Int,
+  height: Int,
+) {
+  require place == span.start.distance or place == span.end.distance
+  require (if place == span.start.distance { given.start } else { given.end })
+    == Fraction { ..given.ground, top: given.ground.top + height * given.ground.bottom }
+  claim headroom(span, radio, given, place, height).top == 0 by {
+    cases place == span.start.distance
+  }
+}
+
+// A span's `was` is the least that its row has when the earlier survey is the one that's checked.
+pub proof fn was_is_earlier_least(
+  span: Span,
+  check: Check,
+  ground: Profile,
+  earlier: Profile,
+  since: Profile?,
+  row: Row,
+  earlier_row: Row,
+) {
+  require not check.lists_breaches, covers(earlier, [span])
+  require is_row_of(row, span, ground, earlier, check)
+  require is_row_of(earlier_row, span, earlier, since, check)
+  claim row.was == earlier_row.least.clearance
+
+  Least { place, clearance } = earlier_row.least
+  if row.was is some(was) {
+    if was > clearance {
+      is_clear_lower(span, check.radio, earlier, place, was, clearance + 1)
+    }
+
+    prove every other in row.from..row.to + 1 {
+      if was < clearance { is_clear(span, check.radio, earlier, other, was + 1) }
+    } by {
+      is_clear_lower(span, check.radio, earlier, other, clearance, was + 1)
+    }
+  }
+}
+
+proof fn headroom_by_height(
+  span: Span,
+  radio: Radio?,
+  given: Elevations,
+  place: Int,
+  height: Int,
+  other: Int,
+) {
+  require given.start.bottom > 0, given.end.bottom > 0, given.ground.bottom > 0
+  claim {
+    room = headroom(span, radio, given, place, height)
+    room.bottom > 0
+      and headroom(span, radio, given, place, other)
+        == Fraction { top: room.top + (height - other) * room.bottom, bottom: room.bottom }
+  } by {
+    cases radio is none
+  }
+}
+
+proof fn is_clear_lower(
+  span: Span,
+  radio: Radio?,
+  ground: Profile,
+  place: Int,
+  height: Int,
+  lower: Int,
+) {
+  require is_clear(span, radio, ground, place, height), lower <= height
+  claim is_clear(span, radio, ground, place, lower)
+
+  given = elevations_at(span, ground, place)
+  headroom_by_height(span, radio, given, place, height, lower)
+  (room, zone) = (headroom(span, radio, given, place, height), zone_squared(span, radio, place))
+  more = headroom(span, radio, given, place, lower)
+  more_room_exceeds(room.top, more.top, zone.top * room.bottom * room.bottom, zone.bottom)
+}
