@@ -29,3 +29,25 @@ simplify terraces 20 20
 # The last slope is cut short, and its vertex is a sample before its foot.
 awk '(NR - 1) % 25 == 0 || (NR - 1) % 25 == (NR > 999975 ? 4 : 5) || NR == 1000000' terraces.csv \
   | cmp - vertices.csv
+
+# Ridges and terraces of drawn sizes, which end anywhere. Each slope rises, and then falls back by
+# all, half or none of its height. Each takes under a tenth of a second, and one whose time grew
+# with the square of its size would take about half a minute.
+awk 'function draw(count) { seed = seed * 16807 % 2147483647; return seed % count }
+BEGIN {
+  seed = 20270107
+  for (shape = 0; shape < 60; shape++) {
+    up = 2 + draw(39); down = 2 + draw(29)
+    print up, down, up * down * 2, draw(3), draw(up + down)
+  }
+}' > shapes
+while read -r up down height halves extra; do
+  name="up $up, down $down, height $height, halves $halves, extra $extra"
+  awk -v up="$up" -v down="$down" -v height="$height" -v halves="$halves" -v extra="$extra" 'BEGIN {
+    for (i = 0; i < 120000 + extra; i++) {
+      print i * 100 "," ground + 0
+      ground += i % (up + down) < up ? height / up : -height * halves / 2 / down
+    }
+  }' | "$PROGRAM" db import "$name" - > /dev/null
+  for percent in 15 30 45 60 75 100; do simplify "$name" $((height * percent / 100)) 5; done
+done < shapes
