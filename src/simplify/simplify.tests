@@ -17,13 +17,17 @@ fn samples_of(survey: Survey) -> List<Point> {
   samples
 }
 
+// The line's elevation at the sample's distance, rounded up.
+fn model_line(start: Point, end: Point, sample: Point) -> Int {
+  gain = (end.elevation - start.elevation) * (sample.distance - start.distance)
+  start.elevation + gain.ceil_div(end.distance - start.distance)
+}
+
 // The spec's rule for one line, in plain arithmetic that shares nothing with the code.
 fn model_covers(start: Point, end: Point, samples: [Point], tolerance: Int) -> Bool {
   samples.all(sample => {
     if not (start.distance <= sample.distance <= end.distance) { return true }
-    gain = (end.elevation - start.elevation) * (sample.distance - start.distance)
-    elevation = start.elevation + gain.ceil_div(end.distance - start.distance)
-    sample.elevation <= elevation <= sample.elevation + tolerance
+    sample.elevation <= model_line(start, end, sample) <= sample.elevation + tolerance
   })
 }
 
@@ -94,6 +98,93 @@ test "no vertex can be left out, or lowered by any amount" (
         and model_covers(lower, after, samples, tolerance))
     }
   }
+}
+
+// Where tidying leaves a vertex that has these neighbours, or none if it leaves it out.
+fn model_tidied_vertex(
+  before: Point,
+  vertex: Point,
+  after: Point,
+  samples: [Point],
+  tolerance: Int,
+) -> Point? {
+  if model_covers(before, after, samples, tolerance) { return none }
+  between = samples.filter(sample => before.distance < sample.distance < after.distance)
+  if between.has(vertex) { return vertex }
+
+  corner = between.max_by(sample => (sample.elevation - model_line(before, after, sample)).abs())
+    else panic("the vertex is between its neighbours")
+  ground = between.first_where(sample => sample.distance == vertex.distance)
+    else panic("the vertex is at a surveyed distance")
+  for candidate in [corner] + model_candidates(ground, tolerance) {
+    if model_covers(before, candidate, samples, tolerance)
+        and model_covers(candidate, after, samples, tolerance) {
+      return candidate
+    }
+  }
+
+  panic("the vertex is one of the candidates")
+}
+
+// Goes along the whole route, again and again, until nothing changes. The order decides which
+// vertices are left, and they have to be the same in every version.
+fn model_tidied(take route: List<Point>, samples: [Point], tolerance: Int) -> List<Point> {
+  loop {
+    var next = copy route, at = 1
+    while at < next.size - 1 {
+      match model_tidied_vertex(next[at - 1], next[at], next[at + 1], samples, tolerance) {
+        some(vertex) => {
+          next[at] = vertex
+          at += 1
+        }
+        none => next.remove(at)
+      }
+    }
+
+    if next == route { return route }
+    route = next
+  }
+}
+
+fn expect_tidied_as_model(route: [Vertex], samples: [Point], tolerance: Tolerance) {
+  expect tidied(copy route, samples, tolerance).map(vertex => vertex.point)
+    == model_tidied(route.map(vertex => vertex.point), samples, tolerance)
+}
+
+// A route with a vertex at every sample has far more to tidy than any that the search finds.
+test "tidying gives what whole passes would, however much is spare" (
+  seed: u64,
+  tolerance: SmallTolerance,
+) {
+  var rng = random.new(seed)
+  for _ in 0..10 {
+    samples = rough_ground(u64(rng.below(1_000_000)), 40, 6)
+    var route = List<Vertex>()
+    for index, sample in samples {
+      raise = if index == 0 or index == samples.size - 1 { 0 } else { rng.below(tolerance + 1) }
+      route.push(Vertex { index, point: Point { ..sample, elevation: sample.elevation + raise } })
+    }
+
+    expect_tidied_as_model(route, samples, tolerance)
+  }
+}
+
+// Ground that gains `rise` at each of `up` samples, and then loses `fall` at each of `down`.
+fn regular_ground(up: Size, rise: Int, down: Size, fall: Int, count: Size) -> List<Point> {
+  var samples = List<Point>(), elevation = 0
+  for i in 0..count {
+    samples.push(Point { distance: i * 100, elevation })
+    elevation += if i % (up + down) < up { rise } else { -fall }
+  }
+
+  samples
+}
+
+// Here a change at the far end leads to another, one vertex nearer in each pass.
+test "tidying gives what whole passes would, on ridges and terraces that end anywhere" {
+  (up, rise, down, fall, tolerance) = each((20, 8, 10, 16, 100), (5, 0, 20, -7, 20))
+  samples = regular_ground(up, rise, down, fall, each(120..150))
+  expect_tidied_as_model(find_route(samples, tolerance), samples, tolerance)
 }
 
 test "a corner isn't raised if it needn't be" {
