@@ -147,7 +147,7 @@ fn model_tidied(take route: List<Point>, samples: [Point], tolerance: Int) -> Li
 }
 
 fn expect_tidied_as_model(route: [Vertex], samples: [Point], tolerance: Tolerance) {
-  expect tidied(copy route, samples, tolerance).map(vertex => vertex.point)
+  expect tidied(route, samples, tolerance).map(vertex => vertex.point)
     == model_tidied(route.map(vertex => vertex.point), samples, tolerance)
 }
 
