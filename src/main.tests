@@ -823,3 +823,28 @@ test "what was seen after the disk stopped syncing survives a power cut" with sc
     if is_stored { expect run_command("db show hill -r 1") == seen }
   })
 }
+
+const store_or_not =
+  "this is either a damaged store or no store, and a new store needs a new or empty folder"
+
+const no_catalog = "there's no complete catalog, so {store_or_not}"
+
+test "a first import leaves my own catalog.end or revisions alone, and says what to do"
+    with scenarios {
+  with_tool(() => {
+    mine = each("site/catalog.end", "site/revisions/notes.txt")
+    write_file(mine, "0,7\n10,8\n20,9\n")
+    expect run_command("site import hill hill.csv") == refusal(3, no_catalog)
+    expect run_command("other import mine {mine}").stdout
+      == "stored revision 1 of mine: 3 samples\n"
+  })
+}
+
+test "a store can be created beside the survey and other files" with scenarios {
+  with_tool(() => {
+    write_file("site/hill.csv", hill)
+    write_file("site/plan.txt", "Two poles.\n")
+    expect run_command("site import hill site/hill.csv").stdout
+      == "stored revision 1 of hill: 5 samples\n"
+  })
+}
