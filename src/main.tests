@@ -848,3 +848,94 @@ test "a store can be created beside the survey and other files" with scenarios {
       == "stored revision 1 of hill: 5 samples\n"
   })
 }
+
+// Puts every combination of a user's files in "site", under the names that a store uses and beside
+// others. Returns whether any could be taken for the remains of a store.
+fn fill_site() -> Bool {
+  for name in ["plan.txt", "catalog", "catalog.2", "catalog.torn", "000001.samples"] {
+    write_file("site/{name}", "Mine.\n")
+  }
+
+  var has_remains = false
+  for name in ["catalog.0", "catalog.1", "catalog.end"] {
+    contents = each(none, some(""), some("Mine.\n")) else continue
+    write_file("site/{name}", contents)
+    if contents != "" { has_remains = true }
+  }
+
+  match each("none", "a file", "an empty folder", "notes.txt", "000001.samples") {
+    "none" => return has_remains
+    "a file" => write_file("site/revisions", "")
+    "an empty folder" => main_host().run_function(() => io.make_folders("site/revisions"))
+    name => write_file("site/revisions/{name}", "Mine.\n")
+  }
+
+  true
+}
+
+test "whatever is in a folder with no store, an import loses none of it" with scenarios {
+  set_time_limit(120s)
+  with_tool(() => {
+    _ = fill_site()
+    before = files_on_disk()
+    _ = run_command("site import hill hill.csv")
+    for file, contents in before {
+      if not contents.is_empty() { expect read_file_bytes(file) == contents }
+    }
+  })
+}
+
+test "a folder with no catalog is refused just when it may have the remains of a store"
+    with scenarios {
+  set_time_limit(120s)
+  with_tool(() => {
+    if not fill_site() {
+      expect run_command("site import hill hill.csv").exit_code == 0
+      expect run_command("site show hill") == printed("{header}{hill}")
+      return
+    }
+
+    before = main_host().edit_disk(disk => (disk.files, disk.folders))
+    for command in [
+      "import hill hill.csv",
+      "show hill",
+      "diff hill 1 1",
+      "clearance hill -",
+      "list",
+      "check",
+    ] {
+      outcome = run_command("site {command}")
+      expect outcome.exit_code == 3 and outcome.stdout == ""
+      expect outcome.stderr.contains(store_or_not)
+    }
+
+    expect main_host().edit_disk(disk => (disk.files, disk.folders)) == before
+  })
+}
+
+test "what interrupted imports left of a new store doesn't stop the next" with scenarios {
+  set_time_limit(120s)
+  with_tool(() => {
+    simulate(() => {
+      for _ in 0..2 { _ = run_command("db import hill hill.csv") }
+    })
+
+    if each(true, false) { power_loss() }
+    expect run_command("db import hill resurvey.csv").exit_code == 0
+    expect run_command("db show hill") == printed("{header}{resurvey}")
+  })
+}
+
+test "nor does what an import left when the disk filled up" with scenarios {
+  set_time_limit(120s)
+  with_tool(() => {
+    room = each(0..=200)
+    main_host().edit_disk(disk => { disk.free_bytes = room })
+    exit_code = run_command("db import hill hill.csv").exit_code
+    if room == 200 { expect exit_code == 0 }
+
+    main_host().edit_disk(disk => { disk.free_bytes = 1_000_000 })
+    expect run_command("db import hill resurvey.csv").exit_code == 0
+    expect run_command("db show hill") == printed("{header}{resurvey}")
+  })
+}
