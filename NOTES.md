@@ -16,6 +16,8 @@ None.
 10. Heights are never taken for elevations, nor elevations for heights.
 11. A span's `was_cm` is the `least_cm` that I get for that span with `-r N` and the same options.
 12. A file of elevations gets the same rows and exit code as it did before heights were accepted.
+13. An import that creates a store never loses anything that was in my files.
+14. A store that an earlier version could use still works, and damage that it reported is still reported.
 
 ## Other rules
 - A number has at most 18 digits, not counting leading zeros. Distances and elevations may be negative, and a tolerance may be 0.
@@ -35,6 +37,10 @@ None.
 - A revision covers the distances from its first sample to its last, both included. So with elevations, one with a single sample gives a `was_cm` for a breach at just that distance.
 - `check` exits with 3 if any revision is damaged, and with 2 if it only met files that it couldn't read.
 - A damaged file of samples affects only its own revision. A damaged catalog stops every command, and is left as it is, until the folder is restored from a backup.
+- A folder has no catalog if `catalog.0` or `catalog.1` is missing, or both are empty. If they're there but don't read as a catalog, they may still be my own files, so that message also says that this is either a damaged store or no store.
+- A `catalog.0` and `catalog.1` that hold only the first few bytes of a new log, or zeros in their place, are taken for what an interrupted import left. They count as a catalog with no revisions.
+- If the disk refuses part of a new catalog, the import exits with 2 and saves nothing else.
+- Stet's log keeps a few more names for itself. It won't create a store beside `store~`, `catalog~.0`, `catalog~.1`, `from/catalog.0` or `from/store/begun`, and the import exits with 2. When it recovers from a crash, it may write `catalog.torn`.
 - A catalog counts as damaged if revisions/ has a receipt (an empty `.stored` file) for a revision that it doesn't list, or any file of samples beyond the one that the next import would write. So restore a backup into an empty folder. Files with other names are ignored.
 - That next file of samples, with no receipt, is taken for an interrupted import, and the next import replaces it. A revision has no receipt if its import was killed or exited with 4, or was by the first version. So the loss of such a revision from the very end of the catalog can go unnoticed.
 - A store is private to its creator: only they can read its catalog, which every command needs, unless they change the files' permissions. The files of samples get the usual permissions.

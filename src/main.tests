@@ -503,11 +503,16 @@ test "show exits by the state of its revision, and check by the worst of them" w
   })
 }
 
+const store_or_not =
+  "this is either a damaged store or no store, and a new store needs a new or empty folder"
+
+const no_catalog = "there's no complete catalog, so {store_or_not}"
+
 // With a catalog that lacks a revision, an import would give its number to other samples.
-fn expect_damaged_catalog() {
+fn expect_damaged_catalog(message: Str = "the catalog is damaged") {
   for command in ["db check", "db show hill", "db import hill hill.csv", "db check"] {
     outcome = run_command(command)
-    expect outcome.exit_code == 3 and outcome.stderr.contains("the catalog is damaged")
+    expect outcome.exit_code == 3 and outcome.stderr.contains(message)
   }
 }
 
@@ -541,7 +546,7 @@ test "damage to the log is reported, unless it's after the last entry and loses 
 test "a catalog that's gone isn't started again" with scenarios {
   with_store(() => {
     for suffix in each("0", "0 1", "0 1 end").words() { remove_file("db/catalog.{suffix}") }
-    expect_damaged_catalog()
+    expect_damaged_catalog(no_catalog)
   })
 }
 
@@ -550,7 +555,7 @@ test "an import doesn't start a catalog again over a store's only revision" with
     expect run_command("db import hill hill.csv").exit_code == 0
     write_file("db/catalog.0", "")
     remove_file("db/catalog.1")
-    expect_damaged_catalog()
+    expect_damaged_catalog(no_catalog)
   })
 }
 
@@ -777,7 +782,7 @@ test "half a catalog is a damaged store, even without the folder of samples" wit
     main_host().run_function(() => io.remove_tree("db/revisions"))
     remove_file("db/catalog.{each(0, 1)}")
     before = files_on_disk()
-    expect_damaged_catalog()
+    expect_damaged_catalog(no_catalog)
     expect files_on_disk() == before
   })
 }
@@ -823,11 +828,6 @@ test "what was seen after the disk stopped syncing survives a power cut" with sc
     if is_stored { expect run_command("db show hill -r 1") == seen }
   })
 }
-
-const store_or_not =
-  "this is either a damaged store or no store, and a new store needs a new or empty folder"
-
-const no_catalog = "there's no complete catalog, so {store_or_not}"
 
 test "a first import leaves my own catalog.end or revisions alone, and says what to do"
     with scenarios {
@@ -926,7 +926,31 @@ test "what interrupted imports left of a new store doesn't stop the next" with s
   })
 }
 
-test "nor does what an import left when the disk filled up" with scenarios {
+// The first import can't write the log's spare file or its samples. The second empties the log to
+// start it again, and then can't write its first line.
+test "nor does what they left after the disk refused part of a new log" with scenarios {
+  faults = [4, 5, 8].map(call => "error(Disk.write_at, {call}, failed(other))").join(", ")
+  with_tool(() => {
+    simulate(replay: faults, () => {
+      for _ in 0..2 { expect run_command("db import hill hill.csv").exit_code == 2 }
+    })
+
+    expect run_command("db import hill resurvey.csv").stdout
+      == "stored revision 1 of hill: 6 samples\n"
+  })
+}
+
+test "an import saves nothing beside a new log whose spare file was cut short" with scenarios {
+  with_tool(() => {
+    most_bytes = each(20, 63)
+    main_host().edit_disk(disk => { disk.max_file_size = most_bytes })
+    outcome = run_command("db import hill hill.csv")
+    expect outcome == refusal(2, "couldn't finish creating the catalog, so nothing was stored")
+    expect main_host().run_function(() => io.list_names("db")) == ["catalog.0", "catalog.1"]
+  })
+}
+
+test "what a first import left when the disk filled up doesn't stop the next" with scenarios {
   set_time_limit(120s)
   with_tool(() => {
     room = each(0..=200)

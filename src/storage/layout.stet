@@ -14,11 +14,30 @@ internal fn log_files(folder: Path) -> List<Path> {
 
 internal fn samples_folder(folder: Path) -> Path { "{folder}/revisions" }
 
-// Both files of the log are made before anything is written to either, or any samples are saved. So
-// if this is true and one of them is missing, it was lost.
+// Whether the log has been started. A first import makes both of its files, and then writes to one,
+// before it saves anything else.
+internal fn has_log(folder: Path) -> Bool {
+  log_files(folder).all(file => io.stat(file)?.kind == :file) and log_files(folder).any(is_in_use)
+}
+
+// The last step of creating a log is to put this much in its spare file. If the disk refuses that,
+// `wal.open_existing` still succeeds.
+const spare_log_bytes = 64
+
+// Whether a log that has no entries was created in full.
+internal fn has_finished_log(folder: Path) -> Bool {
+  log_files(folder).any(file => io.stat(file) is some(stat) and stat.size >= spare_log_bytes)
+}
+
+// Whether there's anything under the names that a new store would write to.
 internal fn has_contents(folder: Path) -> Bool {
   io.exists(samples_folder(folder))
-    or log_files(folder).any(file => io.stat(file) is some(stat) and stat.size > 0)
+    or log_files(folder).any(is_in_use)
+    or is_in_use("{folder}/{log_name}.end")
+}
+
+fn is_in_use(file: Path) -> Bool {
+  io.stat(file) is some(stat) and (stat.kind != :file or stat.size > 0)
 }
 
 internal table Kind | suffix: Str {

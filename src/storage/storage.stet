@@ -16,13 +16,14 @@ import ./layout
 pub type StoreError =
   | no_store
   | damaged_log(error.Error)
-  | missing_log
+  | no_catalog
   | lost_entries
   | missing_samples(Entry)
   | damaged_samples(Entry, sample_file.Damage)
   | bad_copy
   | log_unavailable(error.Error)
   | log_refused(system.FsError)
+  | log_unfinished
   | log_stuck
   | unconfirmed
   | no_receipt(Entry, io.Error)
@@ -31,19 +32,25 @@ pub StoreError is Shown {
   fn text(self) -> LogLine {
     match self {
       :no_store => "there's no store in that folder"
-      :damaged_log(e) => "the catalog is damaged: {e}"
-      :missing_log => "the catalog is damaged: a file of its log is missing"
+      :damaged_log(e) => "the catalog is damaged, or isn't a catalog ({e}), so {store_or_not()}"
+      :no_catalog => "there's no complete catalog, so {store_or_not()}"
       :lost_entries => "the catalog is damaged: there are saved revisions that it doesn't list"
       :missing_samples(entry) => "{describe(entry)} is damaged: its file of samples is missing"
       :damaged_samples(entry, damage) => "{describe(entry)} is damaged: {damage.message}"
       :bad_copy => "the samples didn't read back as they were written, so nothing was stored"
       :log_unavailable(e) => "couldn't open the catalog: {e}"
       :log_refused(reason) => "couldn't write the catalog, so nothing was stored: {reason}"
+      :log_unfinished => "couldn't finish creating the catalog, so nothing was stored"
       :log_stuck => "couldn't sync the catalog, so nothing was stored"
       :unconfirmed => "couldn't sync the catalog, so the revision may or may not have been stored"
       :no_receipt(entry, e) => "{describe(entry)} was stored, but its receipt wasn't: {e}"
     }
   }
+}
+
+// Someone's own files can't be told from the remains of a store.
+fn store_or_not() -> LogLine {
+  "this is either a damaged store or no store, and a new store needs a new or empty folder"
 }
 
 fn describe(entry: Entry) -> LogLine { "revision {entry.revision} of {entry.path}" }
@@ -89,10 +96,11 @@ fn read_catalog(folder: Path) -> Catalog fails StoreError | io.Error {
   claim if succeeds { wal.read(folder) returned _ }
   claim if succeeds { is_current(result, folder) }
 
+  if not layout.has_log(folder) and layout.has_contents(folder) { fail StoreError.no_catalog }
+
   var catalog = Catalog.new()
   wal.read(folder, layout.log_name, record => replay(edit catalog, record)) catch e {
-    if e.cause is not :missing { fail log_error(e) }
-    fail if layout.has_contents(folder) { StoreError.missing_log } else { StoreError.no_store }
+    fail if e.cause is :missing { StoreError.no_store } else { log_error(e) }
   }
 
   require_no_lost_entries(folder, catalog)
@@ -182,6 +190,12 @@ fn append_revision(folder: Path, path: PathName, survey: Profile) -> Entry {
   }
 
   require_no_lost_entries(folder, catalog)
+
+  // The next import would empty an unfinished log to start it again. If that one was interrupted
+  // too, whatever this one had saved would be in a folder with no catalog, and be refused.
+  if catalog.file_count == 0 and not layout.has_finished_log(folder) {
+    fail StoreError.log_unfinished
+  }
 
   // This isn't a `BlockingLog`, which never notes its length, and so can't tell if it loses its
   // end.
