@@ -270,6 +270,13 @@ test "a bad line of heights, or one that goes beyond the survey, is refused" wit
   })
 }
 
+test "a line that may have been cut off is checked as far as it goes" with scenarios {
+  with_store(() => {
+    expect run_command("db clearance hill - -r 1", input: "{height_header}0,50,0\n10,50,0\n")
+      == printed("{row_columns}\n0,10,50,0,ok\n")
+  })
+}
+
 test "the earth's radius is 8495 km unless it's given" with scenarios {
   with_tool(() => {
     expect run_command("db import sea -", input: "0,0\n100000000,0").exit_code == 0
