@@ -970,3 +970,13 @@ test "what a first import left when the disk filled up doesn't stop the next" wi
     expect run_command("db show hill") == printed("{header}{resurvey}")
   })
 }
+
+test "a store may be spelled with a dot at the end" with scenarios {
+  with_tool(() => {
+    expect run_command("db/. import hill hill.csv").stdout
+      == "stored revision 1 of hill: 5 samples\n"
+    expect run_command("db/. list") == printed("path,revision,samples\nhill,1,5\n")
+    expect run_command("db/. clearance hill -", input: "{height_header}0,50,0\n10,50,0\n")
+      == printed("{row_columns}\n0,10,50,0,ok\n")
+  })
+}
