@@ -980,3 +980,38 @@ test "a store may be spelled with a dot at the end" with scenarios {
       == printed("{row_columns}\n0,10,50,0,ok\n")
   })
 }
+
+// Runs every command on this store, and returns what each did, and the files that are left.
+fn outcomes_on(store: Str) -> (List<CommandResult>, Map<Text, List<u8>>) {
+  commands = [
+    "list",
+    "import hill hill.csv",
+    "import hill resurvey.csv",
+    "show hill -t 5",
+    "diff hill 1 2",
+    "clearance hill -",
+    "list",
+    "check",
+  ]
+
+  line = "{height_header}0,50,0\n10,50,0\n"
+  outcomes = commands.map(command => run_command("{store} {command}", input: line))
+  (outcomes, files_on_disk())
+}
+
+test "however many dots and slashes follow a store's name, every command does the same"
+    with scenarios {
+  set_time_limit(120s)
+  with_tool(() => {
+    store = each("db", "new/db", "./db", "/here/db", "db.", "site", "hill.csv")
+    ending = "{each("", "/", "/.")}{each("", "/", "/.")}/."
+    write_file("site/catalog.end", "Mine.\n")
+
+    expected = outcomes_on(store)
+    for folder in ["db", "new", "db."] {
+      main_host().run_function(() => io.remove_tree("./{folder}"))
+    }
+
+    expect outcomes_on("{store}{ending}") == expected
+  })
+}
