@@ -29,6 +29,7 @@ None.
 - With heights, a breach's `was_cm` is still the least from its `from_cm` to its `to_cm`, and not over its whole span. It's empty unless the other revision covers both of the span's supports.
 - A path's name is any text that isn't blank and has no control characters. Names are compared exactly, so `Ridge` and `ridge` are two paths.
 - Every import makes a new revision, even if its samples are the same as the last one's. Nothing removes a revision.
+- A store spelled `db/.`, `db/./.` or `db//.` is the store `db`, and messages call it that.
 - The first import creates the store. No other command creates or changes anything.
 - Only raw samples are stored. A simplified profile is worked out when it's asked for. None of its vertices can be left out, but they needn't be the fewest possible.
 - A simplified profile's vertices are at surveyed distances. The same samples and tolerance always give the same vertices, in later versions of the program too.

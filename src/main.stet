@@ -13,7 +13,7 @@ claim never uses files except [files.read, io.lock, io.sync, storage.add_revisio
 fn main() -> u8 {
   claim before command.run(folder, asked) {
     any cli.read<Arguments>(_, _, _, _, _) returned given {
-      folder == given.store.path() and asked == given.command
+      folder == given.folder() and asked == given.command
     }
   }
 
@@ -22,5 +22,5 @@ fn main() -> u8 {
   claim never uses Stdout except [command.run, cli.read, cli.report]
 
   given = cli.read<Arguments>("profiles") catch e { return cli.report(e) }
-  command.run(given.store.path(), given.command)
+  command.run(given.folder(), given.command)
 }

@@ -1015,3 +1015,12 @@ test "however many dots and slashes follow a store's name, every command does th
     expect outcomes_on("{store}{ending}") == expected
   })
 }
+
+test "the root and the working folder may have a final dot too" with scenarios {
+  with_tool(() => {
+    (store, spelling) = each((".", "./."), (".", ".//./."), ("/", "/."), ("/", "//./."))
+    expect run_command("{spelling} list") == refusal(2, "there's no store in that folder")
+    expect run_command("{spelling} import hill hill.csv").exit_code == 0
+    expect run_command("{store} show hill") == printed("{header}{hill}")
+  })
+}

@@ -13,6 +13,22 @@ pub data Arguments {
   command: Command,
 }
 
+// The store's folder. A Path that ends in /. becomes invalid when a slash is added to it, so this
+// spells db/., db/./. and db//. as db.
+pub fn Arguments.folder(self) -> Path {
+  claim if not @store.text().ends_with("/.") { result == @store.path() }
+
+  if not @store.text().ends_with("/.") { return @store.path() }
+
+  names = @store.setting().split_settings("/")
+
+  // The root and the working folder have no name to end with, so they end with a slash.
+  last = names.find_last_where(name => name != "" and name != ".") else return "{@store.setting()}/"
+  var folder = copy names[0]
+  for name in names[1..=last] { folder = "{folder}/{name}" }
+  "{folder}"
+}
+
 pub type Command =
   // store a CSV file, or - for standard input, as the path's next revision
   | add(path: PathName, file: cli.FileOrDash)
