@@ -18,6 +18,7 @@ None.
 12. A file of elevations gets the same rows and exit code as it did before heights were accepted.
 13. An import that creates a store never loses anything that was in my files.
 14. A store that an earlier version could use still works, and damage that it reported is still reported.
+15. The same samples and tolerance always give the same vertices, in later versions of the program too.
 
 ## Other rules
 - A number has at most 18 digits, not counting leading zeros. Distances and elevations may be negative, and a tolerance may be 0.
@@ -32,7 +33,7 @@ None.
 - A store spelled `db/.`, `db/./.` or `db//.` is the store `db`, and messages call it that.
 - The first import creates the store. No other command creates or changes anything.
 - Only raw samples are stored. A simplified profile is worked out when it's asked for. None of its vertices can be left out, but they needn't be the fewest possible.
-- A simplified profile's vertices are at surveyed distances. The same samples and tolerance always give the same vertices, in later versions of the program too.
+- A simplified profile's vertices are at surveyed distances.
 - Where a diff interpolates an elevation, it rounds it up, so that rise may be off by less than a centimetre.
 - `clearance` loads its revisions before it reads the line file, so a missing or damaged revision is reported ahead of a bad line. `--since` may name any revision, even the checked one or a later one.
 - A revision covers the distances from its first sample to its last, both included. So with elevations, one with a single sample gives a `was_cm` for a breach at just that distance.
