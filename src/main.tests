@@ -31,6 +31,13 @@ fn refusal(exit_code: Int, message: Str) -> CommandResult {
   CommandResult { exit_code, stderr: "profiles: {message}\n" }
 }
 
+// All that's on the disk.
+data Snapshot { files: Map<Text, List<u8>>, folders: Map<Text, Bool> }
+
+fn snapshot() -> Snapshot {
+  main_host().edit_disk(disk => Snapshot { files: disk.files, folders: disk.folders })
+}
+
 test "any revision can be shown raw or simplified" with scenarios {
   with_store(() => {
     expect run_command("db show hill") == printed("{header}{resurvey}")
@@ -347,7 +354,7 @@ test "clearance meets what's missing or damaged as show does" with scenarios {
 test "no command but import changes the disk" with scenarios {
   with_store(() => {
     write_file("line.csv", "{line_header}0,50,0\n40,50,0\n")
-    before = main_host().edit_disk(disk => (disk.files, disk.folders))
+    before = snapshot()
     for store in ["db", "other", "hill.csv"] {
       for query in ["list", "show hill", "show hill -t 5", "show dale", "diff hill 1 2", "check"] {
         _ = run_command("{store} {query}")
@@ -356,7 +363,7 @@ test "no command but import changes the disk" with scenarios {
       _ = run_command("{store} clearance hill line.csv --need {each(0, 99)}")
     }
 
-    expect main_host().edit_disk(disk => (disk.files, disk.folders)) == before
+    expect snapshot() == before
   })
 }
 
@@ -659,6 +666,10 @@ const closed_store = embed "golden/closed_store/"
 // other file, saved its samples, and was killed before it logged them.
 const interrupted_store = embed "golden/interrupted_store/"
 
+fn write_store(files: [(Str, [u8])]) {
+  for (name, contents) in files { write_file("db/{name}", contents) }
+}
+
 fn closed_store_surveys() -> List<(Text, Text)> {
   var long = ""
   for i in 0..300 {
@@ -690,7 +701,7 @@ test "a store from the first version reads back, and takes more revisions" with 
     """
 
   with_tool(() => {
-    for (name, contents) in closed_store { write_file("db/{name}", contents) }
+    write_store(closed_store)
     expect run_command("db check") == printed("ok: 4 revisions of 3 paths\n")
     expect run_command("db list") == printed("{listing}\n")
     expect_surveys(closed_store_surveys())
@@ -704,7 +715,7 @@ test "a store from the first version reads back, and takes more revisions" with 
 
 test "a store that the first version left in the middle of an import recovers" with scenarios {
   with_tool(() => {
-    for (name, contents) in interrupted_store { write_file("db/{name}", contents) }
+    write_store(interrupted_store)
     expect run_command("db check") == printed("ok: 2 revisions of 1 path\n")
     expect_surveys([("hill -r 1", hill), ("hill -r 2", resurvey)])
 
@@ -718,22 +729,18 @@ test "a store that the first version left in the middle of an import recovers" w
 // What may happen to one file of the catalog. `rolled_back` undoes what the last import did to it.
 type Fate = kept | removed | emptied | zeroed | rolled_back
 
-fn files_on_disk() -> Map<Text, List<u8>> { main_host().edit_disk(disk => disk.files) }
-
 // Makes a store, and does something to each file of its catalog, in every combination. The store is
 // a new one with its first revision, or an older one whose log is in its first or its second file.
 // The scene gets the number of the last revision of "hill", which holds hill.csv.
 fn with_catalog_damage(scene: fn(Int)) {
   with_tool(() => {
     match each("new", "closed", "interrupted") {
-      "closed" => for (name, contents) in closed_store { write_file("db/{name}", contents) }
-      "interrupted" => for (name, contents) in interrupted_store {
-        write_file("db/{name}", contents)
-      }
+      "closed" => write_store(closed_store)
+      "interrupted" => write_store(interrupted_store)
       else => {}
     }
 
-    earlier = files_on_disk()
+    earlier = snapshot().files
     report = run_command("db import hill hill.csv").stdout
     revision = report.words().get(2)?.to_int() else panic("the import reports its revision")
     for file in ["db/catalog.0", "db/catalog.1", "db/catalog.end"] {
@@ -759,10 +766,10 @@ test "an import refuses just the catalogs that check does, and then changes no f
     with scenarios {
   set_time_limit(120s)
   with_catalog_damage(_ => {
-    before = files_on_disk()
+    before = snapshot()
     verdict = run_command("db check").exit_code
     expect run_command("db import hill resurvey.csv").exit_code == verdict
-    if verdict != 0 { expect verdict == 3 and files_on_disk() == before }
+    if verdict != 0 { expect verdict == 3 and snapshot() == before }
   })
 }
 
@@ -771,7 +778,7 @@ test "whatever happens to the catalog, a reported revision is still there or dam
   set_time_limit(120s)
   with_catalog_damage(revision => {
     if each(true, false) {
-      newest = files_on_disk().keys().filter(file => file.ends_with(".samples")).max()
+      newest = snapshot().files.keys().filter(file => file.ends_with(".samples")).max()
       remove_file(newest else panic("the store has a revision"))
     }
 
@@ -788,16 +795,16 @@ test "half a catalog is a damaged store, even without the folder of samples" wit
   with_store(() => {
     main_host().run_function(() => io.remove_tree("db/revisions"))
     remove_file("db/catalog.{each(0, 1)}")
-    before = files_on_disk()
+    before = snapshot()
     expect_damaged_catalog(no_catalog)
-    expect files_on_disk() == before
+    expect snapshot() == before
   })
 }
 
 test "what was seen after a fault in the log's recovery survives a power cut" with scenarios {
   set_time_limit(120s)
   with_tool(() => {
-    for (name, contents) in interrupted_store { write_file("db/{name}", contents) }
+    write_store(interrupted_store)
     simulate(() => { _ = run_command("db import hill hill.csv") })
     seen = run_command("db list")
     expect seen.exit_code == 0
@@ -884,7 +891,7 @@ test "whatever is in a folder with no store, an import loses none of it" with sc
   set_time_limit(120s)
   with_tool(() => {
     _ = fill_site()
-    before = files_on_disk()
+    before = snapshot().files
     _ = run_command("site import hill hill.csv")
     for file, contents in before {
       if not contents.is_empty() { expect read_file_bytes(file) == contents }
@@ -902,7 +909,7 @@ test "a folder with no catalog is refused just when it may have the remains of a
       return
     }
 
-    before = main_host().edit_disk(disk => (disk.files, disk.folders))
+    before = snapshot()
     for command in [
       "import hill hill.csv",
       "show hill",
@@ -916,7 +923,7 @@ test "a folder with no catalog is refused just when it may have the remains of a
       expect outcome.stderr.contains(store_or_not)
     }
 
-    expect main_host().edit_disk(disk => (disk.files, disk.folders)) == before
+    expect snapshot() == before
   })
 }
 
@@ -935,7 +942,8 @@ test "what interrupted imports left of a new store doesn't stop the next" with s
 
 // The first import can't write the log's spare file or its samples. The second empties the log to
 // start it again, and then can't write its first line.
-test "nor does what they left after the disk refused part of a new log" with scenarios {
+test "what imports left when the disk refused part of a new catalog doesn't stop the next"
+    with scenarios {
   faults = [4, 5, 8].map(call => "error(Disk.write_at, {call}, failed(other))").join(", ")
   with_tool(() => {
     simulate(replay: faults, () => {
@@ -996,7 +1004,7 @@ fn outcomes_on(store: Str) -> (List<CommandResult>, Map<Text, List<u8>>) {
 
   line = "{height_header}0,50,0\n10,50,0\n"
   outcomes = commands.map(command => run_command("{store} {command}", input: line))
-  (outcomes, files_on_disk())
+  (outcomes, snapshot().files)
 }
 
 test "however many dots and slashes follow a store's name, every command does the same"

@@ -1,15 +1,7 @@
-import ./line { Height, Level, max_span }
+import ./line { at_elevation, at_height }
 import ./model { Scene, Sketch }
 
 fn point(distance: Centimetres, elevation: Centimetres) -> Point { Point { distance, elevation } }
-
-fn top(distance: Centimetres, elevation: Centimetres) -> Support {
-  Support { distance, level: :elevation(elevation) }
-}
-
-fn pole(distance: Centimetres, height: Height) -> Support {
-  Support { distance, level: :height(height) }
-}
 
 fn profile(points: [Point]) -> Profile { Profile.of(points) else panic("they're in order") }
 
@@ -32,9 +24,9 @@ test "the clearance at each place is the formula's, rounded down" (sketch: Sketc
 fn each_extreme_scene() -> Scene {
   far = max_centimetres
   (start, end) = if each(false, true) {
-    (pole(7, each(0, far)), pole(7 + max_span, each(0, far)))
+    (at_height(7, each(0, far)), at_height(7 + max_span, each(0, far)))
   } else {
-    (top(7, each(-far, far)), top(7 + max_span, each(-far, far)))
+    (at_elevation(7, each(-far, far)), at_elevation(7 + max_span, each(-far, far)))
   }
 
   Scene {
@@ -56,7 +48,7 @@ test "the clearance is exact at the limits of every number" {
 }
 
 test "a Fresnel zone that only touches the ground is clear" {
-  span = Span { start: top(0, 1000), end: top(400_000, 1000), sag: 0 }
+  span = Span { start: at_elevation(0, 1000), end: at_elevation(400_000, 1000), sag: 0 }
   radio = Radio { megahertz: 10_800 * 10, earth_radius_km: 1000 }
   ground = profile([point(0, 700), point(400_000, 700)])
 
@@ -67,7 +59,7 @@ test "a Fresnel zone that only touches the ground is clear" {
 test "a support stands on the unrounded ground" {
   slope = profile([point(0, 0), point(30, each(-10, 10))])
   height = each(0, 5)
-  span = Span { start: pole(1, height), end: pole(29, height), sag: 0 }
+  span = Span { start: at_height(1, height), end: at_height(29, height), sag: 0 }
   expect least_between(span, none, slope, 1, 29) == Least { place: 1, clearance: height }
   expect breaches_of(span, none, slope, height) == []
   expect breaches_of(span, none, slope, height + 1) == [Extent { from: 1, to: 29 }]
@@ -100,7 +92,7 @@ test "at the limits of every number, no place near the least is lower" {
 
 test "a tie goes to the first place, whether or not a sample lies between" {
   radio = each(none, some(Radio { megahertz: 7, earth_radius_km: 3 }))
-  span = Span { start: top(0, 900), end: top(101, 900), sag: 50 }
+  span = Span { start: at_elevation(0, 900), end: at_elevation(101, 900), sag: 50 }
   level = each(
     profile([point(0, 0), point(101, 0)]),
     profile([point(-9, 0), point(51, 0), point(120, 0)]),
@@ -212,15 +204,15 @@ type Position = Int where 1 <= it <= 40
 
 test "a boundary is found wherever it was guessed to be" (actual: Position, guessed: Position) {
   // The clearance is the same as the distance.
-  span = Span { start: top(0, 0), end: top(40, 40), sag: 0 }
+  span = Span { start: at_elevation(0, 0), end: at_elevation(40, 40), sag: 0 }
   stretch = stretch_from(span, none, profile([point(0, 0), point(41, 0)]), 0, 40)
   expect stretch.boundary_near(guessed, 0, 40, :clear(actual)) == actual
 }
 
 test "the guesses are right at ordinary sizes, so that long spans are quick" {
   span = each(
-    Span { start: top(45_000, 13_700), end: top(2_100_000, 12_700), sag: 300 },
-    Span { start: pole(45_000, 4_677), end: pole(2_100_500, 2_650), sag: 900 },
+    Span { start: at_elevation(45_000, 13_700), end: at_elevation(2_100_000, 12_700), sag: 300 },
+    Span { start: at_height(45_000, 4_677), end: at_height(2_100_500, 2_650), sag: 900 },
   )
   radio = each(none, some(Radio { megahertz: 6000, earth_radius_km: 4247 }))
   ground = profile([point(0, 10_000), point(3_000_000, 11_500)])

@@ -1,4 +1,5 @@
-// The ticket's formula, worked out term by term at one place. It shares nothing with the code.
+// README.md's formula for clearance, worked out term by term at one place. It shares nothing with
+// the code.
 import big { Integer }
 import geometry { Point, Profile, max_centimetres }
 import ./line { Radio, Span, Support }

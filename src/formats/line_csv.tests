@@ -1,24 +1,18 @@
+import clearance/line { at_elevation, at_height }
+
 const header = "distance_cm,elevation_cm,sag_cm\n"
 const height_header = "distance_cm,height_cm,sag_cm\n"
 
-fn top(distance: Centimetres, elevation: Centimetres) -> Support {
-  Support { distance, level: :elevation(elevation) }
-}
-
-fn pole(distance: Centimetres, height: Height) -> Support {
-  Support { distance, level: :height(height) }
-}
-
 test "each span has the sag of the row that starts it" {
   expect parse("{header}0,11600,800\n30000,11900,600\n60000,12000,0\n") == [
-    Span { start: top(0, 11600), end: top(30000, 11900), sag: 800 },
-    Span { start: top(30000, 11900), end: top(60000, 12000), sag: 600 },
+    Span { start: at_elevation(0, 11600), end: at_elevation(30000, 11900), sag: 800 },
+    Span { start: at_elevation(30000, 11900), end: at_elevation(60000, 12000), sag: 600 },
   ]
 }
 
 test "a spreadsheet's mark, capitals, spaces and line endings are accepted" {
   expect parse("\u{feff}\r\nDistance_CM, Elevation_cm ,SAG_cm\r\n-5, +7,03\r\n\r\n 010 ,-2, -0")
-    == [Span { start: top(-5, 7), end: top(10, -2), sag: 3 }]
+    == [Span { start: at_elevation(-5, 7), end: at_elevation(10, -2), sag: 3 }]
 }
 
 test "the header has to be there, with these three names" {
@@ -43,7 +37,7 @@ test "a row that isn't three whole numbers is refused" {
 test "a number may have 18 digits and no more" {
   far = 999_999_999_999_999_999
   expect parse("{header}{far - 1},{-far},{far}\n{far},{far},0")
-    == [Span { start: top(far - 1, -far), end: top(far, far), sag: far }]
+    == [Span { start: at_elevation(far - 1, -far), end: at_elevation(far, far), sag: far }]
   row = each("{far + 1},0,0", "0,{-far - 1},0", "0,0,{far + 1}")
   expect parse("{header}{row}") fails LineError.bad_row(2, :too_large)
 }
@@ -70,8 +64,8 @@ test "the header for heights makes every level a height" {
     "{height_header}{height_header}",
   )
   expect parse("{heading}-5,1600,700\n25000,0,400\n45000,-0,0") == [
-    Span { start: pole(-5, 1600), end: pole(25000, 0), sag: 700 },
-    Span { start: pole(25000, 0), end: pole(45000, 0), sag: 400 },
+    Span { start: at_height(-5, 1600), end: at_height(25000, 0), sag: 700 },
+    Span { start: at_height(25000, 0), end: at_height(45000, 0), sag: 400 },
   ]
 }
 
@@ -79,7 +73,7 @@ test "a height isn't negative, and has at most 18 digits" {
   expect parse("{height_header}0,-1,0\n5,0,0") fails LineError.bad_row(2, :negative_height)
   expect parse("{height_header}0,0,0\n\n5,-1,0") fails LineError.bad_row(4, :negative_height)
   far = 999_999_999_999_999_999
-  expect parse("{height_header}0,{far},0\n5,0,0")[0].start == pole(0, far)
+  expect parse("{height_header}0,{far},0\n5,0,0")[0].start == at_height(0, far)
   expect parse("{height_header}0,{far + 1},0\n5,0,0") fails LineError.bad_row(2, :too_large)
 }
 
