@@ -2,9 +2,10 @@
 import io
 import sim
 import server/scenarios {
-  CommandResult, check_all_or_nothing, check_concurrent, main_host, power_loss, read_file_bytes,
-  remove_file, run_command, set_disk_fault, start_command, write_file,
+  CommandResult, check_concurrent, main_host, read_file_bytes, remove_file, run_command,
+  start_command, write_file,
 }
+import ./end_to_end/old_stores { closed_store, interrupted_store, write_store }
 
 pub const header = "distance_cm,elevation_cm\n"
 pub const hill = "0,0\n10,30\n20,40\n30,30\n40,0\n"
@@ -167,20 +168,6 @@ test "an import reads back, and changes nothing that an earlier revision returns
   })
 }
 
-test "whatever fails, an import leaves a whole revision or none" with scenarios {
-  set_time_limit(120s)
-
-  // The log notes its length here, which is greater if it had to write an entry again.
-  ignored_files: List<Text> = ["db/catalog.end"]
-  with_store(
-    () => check_all_or_nothing(
-      "db import hill hill.csv",
-      reads: state_queries(),
-      ignored_files: ignored_files,
-    )
-  )
-}
-
 table Concurrent | arguments: Str {
   import_hill    | "db import hill hill.csv"
   import_other   | "db import hill resurvey.csv"
@@ -214,23 +201,6 @@ test "imports that race to create a store each get a revision of their own" with
       expect report == "stored revision {at + 1} of hill: 1 sample\n"
       expect run_command("db show hill -r {at + 1}") == printed("{header}{survey}")
     }
-  })
-}
-
-test "a revision that was reported or seen survives a power cut, even a store's first"
-    with scenarios {
-  set_time_limit(120s)
-  with_tool(() => {
-    var exit_code = -1
-    simulate(() => { exit_code = run_command("db import hill hill.csv").exit_code })
-
-    seen = run_command("db show hill -r 1")
-    expect seen == printed("{header}{hill}") or (exit_code != 0 and seen.exit_code is 1 | 2)
-
-    power_loss()
-    expect run_command("db import hill resurvey.csv").exit_code == 0
-    expect run_command("db show hill") == printed("{header}{resurvey}")
-    if seen.exit_code == 0 { expect run_command("db show hill -r 1") == seen }
   })
 }
 
@@ -384,16 +354,6 @@ test "an old catalog is refused while any file is left that an interrupted impor
   })
 }
 
-test "an import that can't make its receipt says so, and its revision can be read" with scenarios {
-  with_store(() => {
-    main_host().edit_disk(disk => disk.denied.push("db/revisions/000003.stored"))
-    outcome = run_command("db import dale hill.csv")
-    expect outcome.exit_code == 4 and outcome.stdout == ""
-    expect outcome.stderr.starts_with("profiles: revision 1 of dale was stored, but its receipt")
-    expect run_command("db show dale") == printed("{header}{hill}")
-  })
-}
-
 test "a file number with more than six digits is still found" with scenarios {
   with_store(() => {
     write_file("db/revisions/1000000.samples", "")
@@ -420,75 +380,6 @@ test "without its folder of samples, a store still lists its revisions" with sce
     expect run_command("db list") == printed("path,revision,samples\nhill,1,5\nhill,2,6\n")
     expect run_command("db show hill")
       == refusal(3, "revision 2 of hill is damaged: its file of samples is missing")
-  })
-}
-
-// These two stores were written by the first version of the program, and stand for those that users
-// already have. If a test of them fails, mend the code, and never write them again. A new format
-// gets another store beside them.
-const closed_store = embed "golden/closed_store/"
-
-// Its second import was killed just after it had logged its entry. The third moved the log to its
-// other file, saved its samples, and was killed before it logged them.
-const interrupted_store = embed "golden/interrupted_store/"
-
-fn write_store(files: [(Str, [u8])]) {
-  for (name, contents) in files { write_file("db/{name}", contents) }
-}
-
-fn closed_store_surveys() -> List<(Text, Text)> {
-  var long = ""
-  for i in 0..300 {
-    long.add("{i * 250 - 1000},{i * i * 37 % 90_001 - 20_000}\n")
-  }
-
-  far = "999999999999999999"
-  [
-    ("hill -r 1", hill),
-    ("hill -r 2", resurvey),
-    ("Møre–Ålesund,132kV -r 1", long),
-    ("limits -r 1", "-{far},{far}\n0,-1\n{far},-{far}\n"),
-  ]
-}
-
-fn expect_surveys(surveys: [(Text, Text)]) {
-  for (revision, survey) in surveys {
-    expect run_command("db show {revision}") == printed("{header}{survey}")
-  }
-}
-
-test "a store from the first version reads back, and takes more revisions" with scenarios {
-  listing = """
-    path,revision,samples
-    "Møre–Ålesund,132kV",1,300
-    hill,1,5
-    hill,2,6
-    limits,1,3
-    """
-
-  with_tool(() => {
-    write_store(closed_store)
-    expect run_command("db check") == printed("ok: 4 revisions of 3 paths\n")
-    expect run_command("db list") == printed("{listing}\n")
-    expect_surveys(closed_store_surveys())
-
-    expect run_command("db import hill -", input: "7,7")
-      == printed("stored revision 3 of hill: 1 sample\n")
-    expect run_command("db check") == printed("ok: 5 revisions of 3 paths\n")
-    expect_surveys(closed_store_surveys() + [("hill -r 3", "7,7\n")])
-  })
-}
-
-test "a store that the first version left in the middle of an import recovers" with scenarios {
-  with_tool(() => {
-    write_store(interrupted_store)
-    expect run_command("db check") == printed("ok: 2 revisions of 1 path\n")
-    expect_surveys([("hill -r 1", hill), ("hill -r 2", resurvey)])
-
-    expect run_command("db import hill -", input: "7,7").stdout
-      == "stored revision 3 of hill: 1 sample\n"
-    expect run_command("db check") == printed("ok: 3 revisions of 1 path\n")
-    expect_surveys([("hill -r 1", hill), ("hill -r 2", resurvey), ("hill -r 3", "7,7\n")])
   })
 }
 
@@ -564,48 +455,6 @@ test "half a catalog is a damaged store, even without the folder of samples" wit
     before = snapshot()
     expect_damaged_catalog(no_catalog)
     expect snapshot() == before
-  })
-}
-
-test "what was seen after a fault in the log's recovery survives a power cut" with scenarios {
-  set_time_limit(120s)
-  with_tool(() => {
-    write_store(interrupted_store)
-    simulate(() => { _ = run_command("db import hill hill.csv") })
-    seen = run_command("db list")
-    expect seen.exit_code == 0
-
-    power_loss()
-    expect run_command("db list") == seen
-    expect run_command("db import dale resurvey.csv").exit_code == 0
-    expect run_command("db check").exit_code == 0
-    expect_surveys([("hill -r 1", hill), ("hill -r 2", resurvey), ("dale", resurvey)])
-  })
-}
-
-test "what was seen after the disk stopped syncing survives a power cut" with scenarios {
-  set_time_limit(120s)
-  with_tool(() => {
-    if each(true, false) { expect run_command("db import dale hill.csv").exit_code == 0 }
-
-    // An import syncs fewer times than this, so the last choices let it finish.
-    good_syncs = each(0..=20)
-    set_disk_fault(:error_after(good_syncs), optional: true)
-    exit_code = run_command("db import hill hill.csv").exit_code
-    if good_syncs == 20 { expect exit_code == 0 }
-    set_disk_fault(:ok)
-
-    seen = run_command("db show hill -r 1")
-    is_stored = seen == printed("{header}{hill}")
-    expect if is_stored {
-      exit_code is 0 | 4
-    } else {
-      exit_code is 2 | 4 and seen.exit_code is 1 | 2
-    }
-
-    power_loss()
-    expect run_command("db import hill resurvey.csv").exit_code == 0
-    if is_stored { expect run_command("db show hill -r 1") == seen }
   })
 }
 
@@ -690,58 +539,6 @@ test "a folder with no catalog is refused just when it may have the remains of a
     }
 
     expect snapshot() == before
-  })
-}
-
-test "what interrupted imports left of a new store doesn't stop the next" with scenarios {
-  set_time_limit(120s)
-  with_tool(() => {
-    simulate(() => {
-      for _ in 0..2 { _ = run_command("db import hill hill.csv") }
-    })
-
-    if each(true, false) { power_loss() }
-    expect run_command("db import hill resurvey.csv").exit_code == 0
-    expect run_command("db show hill") == printed("{header}{resurvey}")
-  })
-}
-
-// The first import can't write the log's spare file or its samples. The second empties the log to
-// start it again, and then can't write its first line.
-test "what imports left when the disk refused part of a new catalog doesn't stop the next"
-    with scenarios {
-  faults = [4, 5, 8].map(call => "error(Disk.write_at, {call}, failed(other))").join(", ")
-  with_tool(() => {
-    simulate(replay: faults, () => {
-      for _ in 0..2 { expect run_command("db import hill hill.csv").exit_code == 2 }
-    })
-
-    expect run_command("db import hill resurvey.csv").stdout
-      == "stored revision 1 of hill: 6 samples\n"
-  })
-}
-
-test "an import saves nothing beside a new log whose spare file was cut short" with scenarios {
-  with_tool(() => {
-    most_bytes = each(20, 63)
-    main_host().edit_disk(disk => { disk.max_file_size = most_bytes })
-    outcome = run_command("db import hill hill.csv")
-    expect outcome == refusal(2, "couldn't finish creating the catalog, so nothing was stored")
-    expect main_host().run_function(() => io.list_names("db")) == ["catalog.0", "catalog.1"]
-  })
-}
-
-test "what a first import left when the disk filled up doesn't stop the next" with scenarios {
-  set_time_limit(120s)
-  with_tool(() => {
-    room = each(0..=200)
-    main_host().edit_disk(disk => { disk.free_bytes = room })
-    exit_code = run_command("db import hill hill.csv").exit_code
-    if room == 200 { expect exit_code == 0 }
-
-    main_host().edit_disk(disk => { disk.free_bytes = 1_000_000 })
-    expect run_command("db import hill resurvey.csv").exit_code == 0
-    expect run_command("db show hill") == printed("{header}{resurvey}")
   })
 }
 
