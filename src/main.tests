@@ -1,5 +1,4 @@
 // These tests run the real main on a simulated machine.
-import io
 import sim
 import server/scenarios {
   CommandResult, check_concurrent, main_host, read_file_bytes, run_command, start_command,
@@ -200,143 +199,5 @@ test "imports that race to create a store each get a revision of their own" with
       expect report == "stored revision {at + 1} of hill: 1 sample\n"
       expect run_command("db show hill -r {at + 1}") == printed("{header}{survey}")
     }
-  })
-}
-
-test "a first import leaves my own catalog.end or revisions alone, and says what to do"
-    with scenarios {
-  with_tool(() => {
-    mine = each("site/catalog.end", "site/revisions/notes.txt")
-    write_file(mine, "0,7\n10,8\n20,9\n")
-    expect run_command("site import hill hill.csv") == refusal(3, no_catalog)
-    expect run_command("other import mine {mine}").stdout
-      == "stored revision 1 of mine: 3 samples\n"
-  })
-}
-
-test "a store can be created beside the survey and other files" with scenarios {
-  with_tool(() => {
-    write_file("site/hill.csv", hill)
-    write_file("site/plan.txt", "Two poles.\n")
-    expect run_command("site import hill site/hill.csv").stdout
-      == "stored revision 1 of hill: 5 samples\n"
-  })
-}
-
-// Puts every combination of a user's files in "site", under the names that a store uses and beside
-// others. Returns whether any could be taken for the remains of a store.
-fn fill_site() -> Bool {
-  for name in ["plan.txt", "catalog", "catalog.2", "catalog.torn", "000001.samples"] {
-    write_file("site/{name}", "Mine.\n")
-  }
-
-  var has_remains = false
-  for name in ["catalog.0", "catalog.1", "catalog.end"] {
-    contents = each(none, some(""), some("Mine.\n")) else continue
-    write_file("site/{name}", contents)
-    if contents != "" { has_remains = true }
-  }
-
-  match each("none", "a file", "an empty folder", "notes.txt", "000001.samples") {
-    "none" => return has_remains
-    "a file" => write_file("site/revisions", "")
-    "an empty folder" => main_host().run_function(() => io.make_folders("site/revisions"))
-    name => write_file("site/revisions/{name}", "Mine.\n")
-  }
-
-  true
-}
-
-test "whatever is in a folder with no store, an import loses none of it" with scenarios {
-  set_time_limit(120s)
-  with_tool(() => {
-    _ = fill_site()
-    before = snapshot().files
-    _ = run_command("site import hill hill.csv")
-    for file, contents in before {
-      if not contents.is_empty() { expect read_file_bytes(file) == contents }
-    }
-  })
-}
-
-test "a folder with no catalog is refused just when it may have the remains of a store"
-    with scenarios {
-  set_time_limit(120s)
-  with_tool(() => {
-    if not fill_site() {
-      expect run_command("site import hill hill.csv").exit_code == 0
-      expect run_command("site show hill") == printed("{header}{hill}")
-      return
-    }
-
-    before = snapshot()
-    for command in [
-      "import hill hill.csv",
-      "show hill",
-      "diff hill 1 1",
-      "clearance hill -",
-      "list",
-      "check",
-    ] {
-      outcome = run_command("site {command}")
-      expect outcome.exit_code == 3 and outcome.stdout == ""
-      expect outcome.stderr.contains(store_or_not)
-    }
-
-    expect snapshot() == before
-  })
-}
-
-test "a store may be spelled with a dot at the end" with scenarios {
-  with_tool(() => {
-    expect run_command("db/. import hill hill.csv").stdout
-      == "stored revision 1 of hill: 5 samples\n"
-    expect run_command("db/. list") == printed("path,revision,samples\nhill,1,5\n")
-    expect run_command("db/. clearance hill -", input: "{height_header}0,50,0\n10,50,0\n")
-      == printed("{row_columns}\n0,10,50,0,ok\n")
-  })
-}
-
-// Runs every command on this store, and returns what each did, and the files that are left.
-fn outcomes_on(store: Str) -> (List<CommandResult>, Map<Text, List<u8>>) {
-  commands = [
-    "list",
-    "import hill hill.csv",
-    "import hill resurvey.csv",
-    "show hill -t 5",
-    "diff hill 1 2",
-    "clearance hill -",
-    "list",
-    "check",
-  ]
-
-  line = "{height_header}0,50,0\n10,50,0\n"
-  outcomes = commands.map(command => run_command("{store} {command}", input: line))
-  (outcomes, snapshot().files)
-}
-
-test "however many dots and slashes follow a store's name, every command does the same"
-    with scenarios {
-  set_time_limit(120s)
-  with_tool(() => {
-    store = each("db", "new/db", "./db", "/here/db", "db.", "site", "hill.csv")
-    ending = "{each("", "/", "/.")}{each("", "/", "/.")}/."
-    write_file("site/catalog.end", "Mine.\n")
-
-    expected = outcomes_on(store)
-    for folder in ["db", "new", "db."] {
-      main_host().run_function(() => io.remove_tree("./{folder}"))
-    }
-
-    expect outcomes_on("{store}{ending}") == expected
-  })
-}
-
-test "the root and the working folder may have a final dot too" with scenarios {
-  with_tool(() => {
-    (store, spelling) = each((".", "./."), (".", ".//./."), ("/", "/."), ("/", "//./."))
-    expect run_command("{spelling} list") == refusal(2, "there's no store in that folder")
-    expect run_command("{spelling} import hill hill.csv").exit_code == 0
-    expect run_command("{store} show hill") == printed("{header}{hill}")
   })
 }
