@@ -1,9 +1,6 @@
-// These tests run the real main on a simulated machine.
-import sim
-import server/scenarios {
-  CommandResult, check_concurrent, main_host, read_file_bytes, run_command, start_command,
-  write_file,
-}
+// Runs the real main on a simulated machine. The tests are in end_to_end/, with a file for each
+// subject, and these are the helpers that they share.
+import server/scenarios { CommandResult, main_host, read_file_bytes, run_command }
 
 pub const header = "distance_cm,elevation_cm\n"
 pub const hill = "0,0\n10,30\n20,40\n30,30\n40,0\n"
@@ -53,151 +50,4 @@ pub fn contents_of(file: Str) -> List<u8> {
 // Commands whose answers, between them, show what's in the store.
 pub fn state_queries() -> List<Text> {
   ["db list", "db show hill -r 1", "db show hill -r 2", "db show hill", "db show dale", "db check"]
-}
-
-test "any revision can be shown raw or simplified" with scenarios {
-  with_store(() => {
-    expect run_command("db show hill") == printed("{header}{resurvey}")
-    expect run_command("db show hill --revision 1") == printed("{header}{hill}")
-    expect run_command("db show hill -r 1 --tolerance 20") == printed("{header}0,0\n20,59\n40,0\n")
-    expect run_command("db show hill -r 1 -t 0") == printed("{header}{hill}")
-  })
-}
-
-test "diff lists each sample that changed, and how far the ground rose there" with scenarios {
-  columns = "distance_cm,change,before_cm,after_cm,rise_cm\n"
-  changes = """
-    10,raised,30,35,5
-    15,added,,36,1
-    20,removed,40,,-6
-    30,lowered,30,28,-2
-    50,added,,-4,
-    """
-
-  with_store(() => {
-    expect run_command("db diff hill 1 2") == printed("{columns}{changes}\n")
-    expect run_command("db diff hill 2 1").stdout.starts_with("{columns}10,lowered,35,30,-5\n")
-    expect run_command("db diff hill 2 2") == printed(columns)
-    expect run_command("db diff hill 1 3")
-      == refusal(1, "there's no revision 3 of hill, whose latest is 2")
-  })
-}
-
-test "the list is sorted by path, and quotes a name that needs it" with scenarios {
-  with_store(() => {
-    expect run_command("db import a,b/../c -", input: "5,5")
-      == printed("stored revision 1 of a,b/../c: 1 sample\n")
-    expect run_command("db list")
-      == printed("path,revision,samples\n\"a,b/../c\",1,1\nhill,1,5\nhill,2,6\n")
-    expect run_command("db list hill") == printed("path,revision,samples\nhill,1,5\nhill,2,6\n")
-  })
-}
-
-test "names are compared exactly, and the same samples make another revision" with scenarios {
-  with_store(() => {
-    expect run_command("db import Hill hill.csv")
-      == printed("stored revision 1 of Hill: 5 samples\n")
-    expect run_command("db import Hill hill.csv")
-      == printed("stored revision 2 of Hill: 5 samples\n")
-    expect run_command("db show hill") == printed("{header}{resurvey}")
-    expect run_command("db show HILL") == refusal(1, "there's no path called HILL")
-  })
-}
-
-test "asking for what isn't there is refused" with scenarios {
-  with_store(() => {
-    expect run_command("db show dale") == refusal(1, "there's no path called dale")
-    expect run_command("db list dale") == refusal(1, "there's no path called dale")
-    for revision in [3, 0, -1] {
-      expect run_command("db show hill -r {revision}")
-        == refusal(1, "there's no revision {revision} of hill, whose latest is 2")
-    }
-
-    expect run_command("other list") == refusal(2, "there's no store in that folder")
-    expect run_command("db show hill -t -1").exit_code == 2
-    expect run_command("db import a\u{7}b hill.csv").exit_code == 2
-  })
-}
-
-test "a survey that can't be read stores nothing" with scenarios {
-  with_tool(() => {
-    expect run_command("db import hill -", input: "0,0\n0,1\n")
-      == refusal(1, "line 2: the distance has to be greater than the one before")
-    expect run_command("db import hill -") == refusal(1, "there are no samples")
-    expect run_command("db import hill x.csv") == refusal(2, "\"x.csv\": no such file or folder")
-    expect run_command("db list") == refusal(2, "there's no store in that folder")
-  })
-}
-
-test "no command but import changes the disk" with scenarios {
-  with_store(() => {
-    write_file("line.csv", "{line_header}0,50,0\n40,50,0\n")
-    before = snapshot()
-    for store in ["db", "other", "hill.csv"] {
-      for query in ["list", "show hill", "show hill -t 5", "show dale", "diff hill 1 2", "check"] {
-        _ = run_command("{store} {query}")
-      }
-
-      _ = run_command("{store} clearance hill line.csv --need {each(0, 99)}")
-    }
-
-    expect snapshot() == before
-  })
-}
-
-type Name = ridge | valley
-type Elevations = List<i16> where it.size > 0
-type Imports = List<(Name, Elevations)> where it.size <= 5
-
-test "an import reads back, and changes nothing that an earlier revision returns" (imports: Imports)
-    with scenarios {
-  with_tool(() => {
-    var answers = Map<Text, CommandResult>()
-    for at, (name, elevations) in imports {
-      var survey = ""
-      for distance, elevation in elevations { survey.add("{distance},{elevation}\n") }
-      expect run_command("db import {name} -", input: survey).exit_code == 0
-
-      raw = "db show {name} -r {imports[..=at].count(other => other.0 == name)}"
-      answers[raw] = printed("{header}{survey}")
-      answers["{raw} -t 9"] = run_command("db show {name} -t 9")
-      for query, answer in answers { expect run_command(query) == answer }
-    }
-  })
-}
-
-table Concurrent | arguments: Str {
-  import_hill    | "db import hill hill.csv"
-  import_other   | "db import hill resurvey.csv"
-  import_dale    | "db import dale hill.csv"
-  show           | "db show hill"
-}
-
-test "two commands at once act as if one ran after the other" (
-  first: Concurrent,
-  second: Concurrent,
-) with scenarios {
-  set_time_limit(120s)
-  with_store(() => check_concurrent(first.arguments, second.arguments, reads: state_queries()))
-}
-
-test "imports that race to create a store each get a revision of their own" with scenarios {
-  set_time_limit(120s)
-  with_tool(() => {
-    var reports = List<(Text, Text)>()
-    simulate(only: [], () => {
-      surveys: List<Text> = ["0,1\n", "0,2\n", "0,3\n"]
-      imports = surveys.map(survey => start_command("db import hill -", piped_input: survey.bytes))
-      for at, process in imports {
-        expect process.wait_for_exit(1h) == 0
-        reports.push((process.stdout(), surveys[at]))
-      }
-    })
-
-    expect reports.size == 3
-    for at, (report, survey) in reports.sorted() {
-      expect report == "stored revision {at + 1} of hill: 1 sample\n"
-      expect run_command("db show hill -r {at + 1}") == printed("{header}{survey}")
-    }
-  })
 }
