@@ -1,7 +1,8 @@
 // Importing revisions, and reading them with `show`, `diff` and `list`.
 import server/scenarios { CommandResult, run_command, write_file }
 import ../main {
-  header, hill, line_header, printed, refusal, resurvey, snapshot, with_store, with_tool,
+  header, height_header, hill, line_header, printed, refusal, resurvey, snapshot, with_store,
+  with_tool,
 }
 
 type Name = ridge | valley
@@ -43,6 +44,42 @@ test "a survey that can't be read stores nothing" with scenarios {
     expect run_command("db import hill -") == refusal(1, "there are no samples")
     expect run_command("db import hill x.csv") == refusal(2, "\"x.csv\": no such file or folder")
     expect run_command("db list") == refusal(2, "there's no store in that folder")
+  })
+}
+
+test "a spreadsheet's survey and its resurvey go through every command" with scenarios {
+  path = "'North, 132kV'"
+  first = "\u{feff}Distance, Elevation\r\n-100, -20\r\n\r\n0,+15\r\n300,025\r\n700,10"
+  second = "-100,-20\n0,12\n100,20\n700,14\n900,3\n"
+  changes = """
+    distance_cm,change,before_cm,after_cm,rise_cm
+    0,lowered,15,12,-3
+    100,added,,20,1
+    300,removed,25,,-7
+    700,raised,10,14,4
+    900,added,,3,
+    """
+
+  with_tool(() => {
+    write_file("first.csv", first)
+    stored = run_command("db import {path} first.csv")
+    expect stored.exit_code == 0
+    expect stored.stdout == "stored revision 1 of North, 132kV: 4 samples\n"
+    expect run_command("db import {path} -", input: "{header}-100,-20\n\n0,12\n0,13\n")
+      == refusal(1, "line 5: the distance has to be greater than the one before")
+    expect run_command("db import {path} -", input: second)
+      == printed("stored revision 2 of North, 132kV: 5 samples\n")
+
+    expect run_command("db show {path} -r 1") == printed("{header}-100,-20\n0,15\n300,25\n700,10\n")
+    expect run_command("db diff {path} 1 2") == printed("{changes}\n")
+    expect run_command("db list")
+      == printed("path,revision,samples\n\"North, 132kV\",1,4\n\"North, 132kV\",2,5\n")
+    expect run_command("db check") == printed("ok: 2 revisions of 1 path\n")
+    line = "{height_header}0,900,50\n\n700,9.5,0\n"
+    expect run_command("db clearance {path} -", input: line) == refusal(
+      1,
+      "line 4: expected a distance, a height and a sag in whole centimetres, as in 0,900,50",
+    )
   })
 }
 
