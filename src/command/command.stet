@@ -11,6 +11,7 @@ import clearance/line { Radio }
 import formats/catalog { Entry, PathName }
 import formats/changes_csv
 import formats/clearance_csv
+import formats/csv_input
 import formats/line_csv
 import formats/profile_csv
 import geometry/changes
@@ -162,8 +163,7 @@ pub fn run(folder: Path, command: Command) -> u8 {
   answer = answer_to(folder, command) catch failure {
     return match failure {
       NotFound(e) => report(:refused, "{e}")
-      profile_csv.ParseError(e) => report(:refused, "{e}")
-      line_csv.LineError(e) => report(:refused, "{e}")
+      csv_input.ParseError(e) => report(:refused, "{e}")
       BeyondSurvey(e) =>
         report(:refused, "the line goes beyond the survey, which runs from {e.first} to {e.last}")
       StoreError(e) => report(status_of(e), "{e}")

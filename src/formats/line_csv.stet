@@ -1,38 +1,13 @@
 // Reads the supports of a line from CSV, with a row such as `30000,11900,600` for each.
 pub module
 
-import geometry { Centimetres }
 import clearance/line { Height, Level, Sag, Span, Support, max_span }
-import ./profile_csv { lines_of, number_in }
-
-pub table Problem | message: LogLine {
-  no_header       | "expected the header distance_cm,elevation_cm,sag_cm or distance_cm,height_cm,sag_cm"
-  other_header    | "a file can't have both the header for elevations and the one for heights"
-  not_a_support   | "expected a distance, an elevation and a sag in whole centimetres, as in 0,900,50"
-  not_a_pole      | "expected a distance, a height and a sag in whole centimetres, as in 0,900,50"
-  too_large       | "a number has more than 18 digits"
-  out_of_order    | "the distance has to be greater than the one before"
-  too_long        | "a span can't be longer than 100,000,000 cm"
-  negative_height | "a height can't be negative"
-  negative_sag    | "a sag can't be negative"
-  last_sag        | "the last support starts no span, so its sag has to be 0"
-}
-
-pub type LineError = bad_row(line_number: Int, Problem) | too_few_supports
-
-pub LineError is Shown {
-  fn text(self) -> LogLine {
-    match self {
-      :bad_row(line_number, problem) => "line {line_number}: {problem.message}"
-      :too_few_supports => "a line needs at least two supports"
-    }
-  }
-}
+import ./csv_input { ParseError, Problem, lines_of, number_in, parse_number }
 
 // What the header says that the second column holds, and what to say of a row that can't be read.
-table Column | bad_row: Problem {
-  elevations | :not_a_support
-  heights    | :not_a_pole
+table Column | malformed: Problem {
+  elevations | :not_a_support_by_elevation
+  heights    | :not_a_support_by_height
 }
 
 // The sag is that of the span which starts here.
@@ -82,7 +57,7 @@ spec fn joins(spans: [Span], supports: [Row]) -> Bool {
   }
 }
 
-pub fn parse(input: [u8]) -> List<Span> fails LineError {
+pub fn parse(input: [u8]) -> List<Span> fails ParseError {
   claim if succeeds {
     result.size > 0 and any column: Column { is_read_as(result, lines_of(input), column) }
   }
@@ -113,16 +88,16 @@ pub fn parse(input: [u8]) -> List<Span> fails LineError {
     if row.is_empty() { continue }
     if column_named_by(row) is some(named) {
       if column is some(first) and first != named {
-        fail LineError.bad_row(line_number, :other_header)
+        fail ParseError.bad_line(line_number, :other_header)
       }
 
       column = named
       if previous is none { continue }
     }
 
-    known = column else fail LineError.bad_row(line_number, :no_header)
+    known = column else fail ParseError.bad_line(line_number, :no_header)
     support = add_support(edit spans, previous, row, known) catch problem {
-      fail LineError.bad_row(line_number, problem)
+      fail ParseError.bad_line(line_number, problem)
     }
 
     spec supports += [support]
@@ -130,8 +105,8 @@ pub fn parse(input: [u8]) -> List<Span> fails LineError {
     last_row = line_number
   }
 
-  if previous is some(last) and last.sag != 0 { fail LineError.bad_row(last_row, :last_sag) }
-  if spans.is_empty() { fail LineError.too_few_supports }
+  if previous is some(last) and last.sag != 0 { fail ParseError.bad_line(last_row, :last_sag) }
+  if spans.is_empty() { fail ParseError.too_few_supports }
   spans
 }
 
@@ -168,26 +143,20 @@ fn add_support(edit spans: List<Span>, previous: Row?, row: [u8], column: Column
 fn parse_support(row: [u8], column: Column) -> Row {
   claim if succeeds { support_in(row, column) == result }
 
-  (distance, level, sag) = fields_of(row) else fail column.bad_row
+  (distance, level, sag) = fields_of(row) else fail column.malformed
   Row {
     support: Support {
-      distance: parse_number(distance, column),
+      distance: parse_number(distance, column.malformed),
       level: parse_level(level, column),
     },
-    sag: Sag.of(parse_number(sag, column)) else fail Problem.negative_sag,
+    sag: Sag.of(parse_number(sag, column.malformed)) else fail Problem.negative_sag,
   }
 }
 
 fn parse_level(field: [u8], column: Column) -> Level {
-  number = parse_number(field, column)
+  number = parse_number(field, column.malformed)
   match column {
     :elevations => :elevation(number)
     :heights => :height(Height.of(number) else fail Problem.negative_height)
-  }
-}
-
-fn parse_number(field: [u8], column: Column) -> Centimetres {
-  profile_csv.parse_number(field) catch problem {
-    fail if problem is :too_large { Problem.too_large } else { column.bad_row }
   }
 }

@@ -26,12 +26,15 @@ test "the header has to be there, with these three names" {
     "distance_cm,height_cm",
     "distance_cm,height_cm,elevation_cm,sag_cm",
   )
-  expect parse("\n{heading}\n0,0,0\n1,0,0") fails LineError.bad_row(2, :no_header)
+  expect parse("\n{heading}\n0,0,0\n1,0,0") fails ParseError.bad_line(2, :no_header)
 }
 
 test "a row that isn't three whole numbers is refused" {
   row = each("5", "5,1", "5,1,", ",1,0", "5,1,0,0", "5,1,0.5", "5,\"1\",0", header)
-  expect parse("{header}0,0,0\n\n{row}\n9,0,0") fails LineError.bad_row(4, :not_a_support)
+  expect parse("{header}0,0,0\n\n{row}\n9,0,0") fails ParseError.bad_line(
+    4,
+    :not_a_support_by_elevation,
+  )
 }
 
 test "a number may have 18 digits and no more" {
@@ -39,22 +42,22 @@ test "a number may have 18 digits and no more" {
   expect parse("{header}{far - 1},{-far},{far}\n{far},{far},0")
     == [Span { start: at_elevation(far - 1, -far), end: at_elevation(far, far), sag: far }]
   row = each("{far + 1},0,0", "0,{-far - 1},0", "0,0,{far + 1}")
-  expect parse("{header}{row}") fails LineError.bad_row(2, :too_large)
+  expect parse("{header}{row}") fails ParseError.bad_line(2, :too_large)
 }
 
 test "a span is from 1 to 100,000,000 cm long" {
   expect parse("{header}-1,0,0\n0,0,0\n100000000,0,0").size == 2
-  expect parse("{header}-1,0,0\n100000000,0,0") fails LineError.bad_row(3, :too_long)
-  expect parse("{header}0,0,0\n5,0,0\n{each(5, 4)},0,0") fails LineError.bad_row(4, :out_of_order)
+  expect parse("{header}-1,0,0\n100000000,0,0") fails ParseError.bad_line(3, :too_long)
+  expect parse("{header}0,0,0\n5,0,0\n{each(5, 4)},0,0") fails ParseError.bad_line(4, :out_of_order)
 }
 
 test "no sag is negative, and the last is 0" {
-  expect parse("{header}0,0,-1\n5,0,0") fails LineError.bad_row(2, :negative_sag)
-  expect parse("{header}0,0,0\n5,0,1\n\n \n") fails LineError.bad_row(3, :last_sag)
+  expect parse("{header}0,0,-1\n5,0,0") fails ParseError.bad_line(2, :negative_sag)
+  expect parse("{header}0,0,0\n5,0,1\n\n \n") fails ParseError.bad_line(3, :last_sag)
 }
 
 test "there have to be two supports" {
-  expect parse(each("", "\n \n", header, "{header}0,0,0\n")) fails LineError.too_few_supports
+  expect parse(each("", "\n \n", header, "{header}0,0,0\n")) fails ParseError.too_few_supports
 }
 
 test "the header for heights makes every level a height" {
@@ -70,16 +73,19 @@ test "the header for heights makes every level a height" {
 }
 
 test "a height isn't negative, and has at most 18 digits" {
-  expect parse("{height_header}0,-1,0\n5,0,0") fails LineError.bad_row(2, :negative_height)
-  expect parse("{height_header}0,0,0\n\n5,-1,0") fails LineError.bad_row(4, :negative_height)
+  expect parse("{height_header}0,-1,0\n5,0,0") fails ParseError.bad_line(2, :negative_height)
+  expect parse("{height_header}0,0,0\n\n5,-1,0") fails ParseError.bad_line(4, :negative_height)
   far = 999_999_999_999_999_999
   expect parse("{height_header}0,{far},0\n5,0,0")[0].start == at_height(0, far)
-  expect parse("{height_header}0,{far + 1},0\n5,0,0") fails LineError.bad_row(2, :too_large)
+  expect parse("{height_header}0,{far + 1},0\n5,0,0") fails ParseError.bad_line(2, :too_large)
 }
 
 test "a row of heights that isn't three whole numbers is refused in its own words" {
   row = each("5,1", "x,1,0", "5,1.5,0", "5,1,0,0", height_header)
-  expect parse("{height_header}0,0,0\n{row}\n9,0,0") fails LineError.bad_row(3, :not_a_pole)
+  expect parse("{height_header}0,0,0\n{row}\n9,0,0") fails ParseError.bad_line(
+    3,
+    :not_a_support_by_height,
+  )
 }
 
 test "a file with both headers is refused where the other one first appears" {
@@ -87,5 +93,5 @@ test "a file with both headers is refused where the other one first appears" {
   rows = ["\n", "0,0,7\n", "5,0,0\n"]
   count = each(0..=3)
   input = "{first}{rows[..count].join("")}{other.upper_ascii()}{rows[count..].join("")}{other}"
-  expect parse(input) fails LineError.bad_row(count + 2, :other_header)
+  expect parse(input) fails ParseError.bad_line(count + 2, :other_header)
 }

@@ -1,30 +1,10 @@
 // Reads and writes a profile as CSV, with a line such as `1500,-20` for each point.
 pub module
 
-import geometry { Centimetres, Point, Profile }
+import geometry { Point, Profile }
+import ./csv_input { ParseError, Problem, lines_of, number_in, parse_number }
 
 const header = "distance_cm,elevation_cm"
-
-pub table Problem | message: LogLine {
-  not_a_sample    | "expected a distance and an elevation in whole centimetres, as in 1500,-20"
-  too_large       | "a number has more than 18 digits"
-  out_of_order    | "the distance has to be greater than the one before"
-}
-
-pub type ParseError = bad_line(line_number: Int, Problem) | no_samples
-
-pub ParseError is Shown {
-  fn text(self) -> LogLine {
-    match self {
-      :bad_line(line_number, problem) => "line {line_number}: {problem.message}"
-      :no_samples => "there are no samples"
-    }
-  }
-}
-
-internal spec fn lines_of(input: [u8]) -> [[u8]] {
-  (input.strip_prefix("\u{feff}") else input).parts('\n')
-}
 
 spec fn samples_in(lines: [[u8]]) -> [Point] { lines.filter_map(line => sample_in(line.trim())) }
 
@@ -36,11 +16,6 @@ spec fn is_accepted(line: [u8]) -> Bool {
 spec fn sample_in(line: [u8]) -> Point? {
   (first, some(second)) = line.cut(',') else return none
   Point { distance: try number_in(first), elevation: try number_in(second) }
-}
-
-internal spec fn number_in(field: [u8]) -> Centimetres? {
-  number = try parsed_int(field.trim())
-  if -999_999_999_999_999_999 <= number <= 999_999_999_999_999_999 { number } else { none }
 }
 
 pub fn parse(input: [u8]) -> Profile fails ParseError {
@@ -88,21 +63,16 @@ fn add_sample(edit profile: Profile?, line: [u8]) {
   }
 
   (distance, some(elevation)) = line.cut(',') else fail Problem.not_a_sample
-  sample = Point { distance: parse_number(distance), elevation: parse_number(elevation) }
+  sample = Point {
+    distance: parse_number(distance, :not_a_sample),
+    elevation: parse_number(elevation, :not_a_sample),
+  }
+
   if edit profile is some(so_far) {
     if not so_far.extend_to(sample) { fail Problem.out_of_order }
   } else {
     profile = Profile.starting_at(sample)
   }
-}
-
-internal fn parse_number(field: [u8]) -> Centimetres {
-  claim if number_in(field) is some(number) { succeeds and result == number } else { fails }
-
-  text = field.trim()
-  digits = text.strip_prefix("-") else text.strip_prefix("+") else text
-  if digits.is_empty() or not digits.all(byte => byte.is_digit()) { fail Problem.not_a_sample }
-  Centimetres.of(text.to_int() else fail Problem.too_large) else fail Problem.too_large
 }
 
 // The text that stands for these points: the header, and then a line for each.
