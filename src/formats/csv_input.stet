@@ -33,8 +33,44 @@ pub ParseError is Shown {
   }
 }
 
+// Every line of the input that isn't blank, without the spaces around it.
 internal spec fn lines_of(input: [u8]) -> [[u8]] {
-  (input.strip_prefix("\u{feff}") else input).parts('\n')
+  without_blanks((input.strip_prefix("\u{feff}") else input).parts('\n'))
+}
+
+spec fn without_blanks(lines: [[u8]]) -> [[u8]] {
+  lines.map(line => line.trim()).filter(line => line.size > 0)
+}
+
+// A line that isn't blank, trimmed. Its number counts from 1, and counts the blank lines too.
+internal data TextLine { number: Int, text: [u8] }
+
+internal type TextLines { parts: ByteParts, last_number: Int = 0 }
+
+// Spreadsheets begin a file with a byte order mark.
+internal fn text_lines(input: [u8]) -> TextLines {
+  claim result.remaining() == lines_of(input)
+
+  TextLines { parts: (input.strip_prefix("\u{feff}") else input).split('\n') }
+}
+
+internal spec fn TextLines.remaining(self) -> [[u8]] { without_blanks(@parts.remaining()) }
+
+pub TextLines is Iterator {
+  fn next(edit self) -> TextLine? {
+    claim match result {
+      some(line) => (old self).remaining() == [line.text] + @remaining()
+      none => (old self).remaining().size == 0
+    }
+
+    loop {
+      invariant @remaining() == (old self).remaining()
+
+      text = (try @parts.next()).trim()
+      @last_number += 1
+      if not text.is_empty() { return TextLine { number: @last_number, text } }
+    }
+  }
 }
 
 internal spec fn number_in(field: [u8]) -> Centimetres? {
@@ -42,8 +78,9 @@ internal spec fn number_in(field: [u8]) -> Centimetres? {
   if -999_999_999_999_999_999 <= number <= 999_999_999_999_999_999 { number } else { none }
 }
 
-// `malformed` is the problem to report if the field isn't a whole number at all.
-internal fn parse_number(field: [u8], malformed: Problem) -> Centimetres fails Problem {
+// `malformed` is the problem to report if the field isn't a whole number at all. This is inline
+// because it runs for every field of a million lines.
+internal inline fn parse_number(field: [u8], malformed: Problem) -> Centimetres fails Problem {
   claim if number_in(field) is some(number) { succeeds and result == number } else { fails }
 
   text = field.trim()

@@ -2,7 +2,7 @@
 pub module
 
 import clearance/line { Height, Level, Sag, Span, Support, max_span }
-import ./csv_input { ParseError, Problem, lines_of, number_in, parse_number }
+import ./csv_input { ParseError, Problem, lines_of, number_in, parse_number, text_lines }
 
 // What the header says that the second column holds, and what to say of a row that can't be read.
 table Column | malformed: Problem {
@@ -14,7 +14,7 @@ table Column | malformed: Problem {
 data Row { support: Support, sag: Sag }
 
 spec fn supports_in(lines: [[u8]], column: Column) -> [Row] {
-  lines.filter_map(line => support_in(line.trim(), column))
+  lines.filter_map(line => support_in(line, column))
 }
 
 // The support that a row stands for: a distance, a level and a sag, with commas between them.
@@ -37,15 +37,15 @@ spec fn is_header(row: [u8], column: Column) -> Bool {
 }
 
 spec fn is_accepted(row: [u8], column: Column) -> Bool {
-  row.size == 0 or is_header(row, column) or support_in(row, column) is not none
+  is_header(row, column) or support_in(row, column) is not none
 }
 
 // Whether these lines have this column's header, and the spans are their rows, read as it says. No
-// line is passed over unless it's blank or that same header.
+// line is passed over unless it's that same header.
 spec fn is_read_as(spans: [Span], lines: [[u8]], column: Column) -> Bool {
-  (any line in lines { is_header(line.trim(), column) })
+  (any line in lines { is_header(line, column) })
     and joins(spans, supports_in(lines, column))
-    and every line in lines { is_accepted(line.trim(), column) }
+    and every line in lines { is_accepted(line, column) }
 }
 
 // Whether there's a span from each support to the next, with the first one's sag.
@@ -62,50 +62,42 @@ pub fn parse(input: [u8]) -> List<Span> fails ParseError {
     result.size > 0 and any column: Column { is_read_as(result, lines_of(input), column) }
   }
 
+  spec var done: [[u8]] = []
   spec var supports: [Row] = []
-  var spans = List<Span>(), previous: Row? = none
-  var column: Column? = none, line_number = 0, last_row = 0
-  for raw_line in (input.strip_prefix("\u{feff}") else input).split('\n') {
+  var spans = List<Span>(), previous: Row? = none, previous_number = 0
+  var column: Column? = none
+  for line in text_lines(input) {
+    invariant done + _rest.remaining() == lines_of(input)
     invariant joins(spans, supports) and previous == supports.last()
-    invariant line_number + _rest.remaining().size == lines_of(input).size and 0 <= line_number
-    invariant _rest.remaining() == lines_of(input)[line_number..]
     invariant match column {
-      some(known) => any done in lines_of(input) { is_header(done.trim(), known) }
-      none => previous is none
+      some(known) => is_read_as(spans, done, known) and supports == supports_in(done, known)
+      none => done.size == 0 and supports.size == 0
     }
 
-    // Until the header comes, either column is possible.
-    invariant every possible: Column {
-      if column is none or column == possible {
-        supports + supports_in(_rest.remaining(), possible)
-            == supports_in(lines_of(input), possible)
-          and every done in lines_of(input)[..line_number] { is_accepted(done.trim(), possible) }
-      }
-    }
-
-    line_number += 1
-    row = raw_line.trim()
-    if row.is_empty() { continue }
-    if column_named_by(row) is some(named) {
+    spec done += [line.text]
+    if column_named_by(line.text) is some(named) {
       if column is some(first) and first != named {
-        fail ParseError.bad_line(line_number, :other_header)
+        fail ParseError.bad_line(line.number, :other_header)
       }
 
       column = named
       if previous is none { continue }
     }
 
-    known = column else fail ParseError.bad_line(line_number, :no_header)
-    support = add_support(edit spans, previous, row, known) catch problem {
-      fail ParseError.bad_line(line_number, problem)
+    known = column else fail ParseError.bad_line(line.number, :no_header)
+    support = add_support(edit spans, previous, line.text, known) catch problem {
+      fail ParseError.bad_line(line.number, problem)
     }
 
     spec supports += [support]
     previous = support
-    last_row = line_number
+    previous_number = line.number
   }
 
-  if previous is some(last) and last.sag != 0 { fail ParseError.bad_line(last_row, :last_sag) }
+  if previous is some(last) and last.sag != 0 {
+    fail ParseError.bad_line(previous_number, :last_sag)
+  }
+
   if spans.is_empty() { fail ParseError.too_few_supports }
   spans
 }

@@ -2,15 +2,13 @@
 pub module
 
 import geometry { Point, Profile }
-import ./csv_input { ParseError, Problem, lines_of, number_in, parse_number }
+import ./csv_input { ParseError, Problem, lines_of, number_in, parse_number, text_lines }
 
 const header = "distance_cm,elevation_cm"
 
-spec fn samples_in(lines: [[u8]]) -> [Point] { lines.filter_map(line => sample_in(line.trim())) }
+spec fn samples_in(lines: [[u8]]) -> [Point] { lines.filter_map(line => sample_in(line)) }
 
-spec fn is_accepted(line: [u8]) -> Bool {
-  line.size == 0 or is_header(line) or sample_in(line) is not none
-}
+spec fn is_accepted(line: [u8]) -> Bool { is_header(line) or sample_in(line) is not none }
 
 // The sample that a line stands for: a distance before its comma, and an elevation after it.
 spec fn sample_in(line: [u8]) -> Point? {
@@ -23,21 +21,21 @@ pub fn parse(input: [u8]) -> Profile fails ParseError {
 
   // No line is passed over unless it's blank or the header.
   claim if succeeds {
-    every line in lines_of(input) { is_accepted(line.trim()) }
+    every line in lines_of(input) { is_accepted(line) }
   }
 
-  var profile: Profile? = none, line_number = 0
-  for raw_line in (input.strip_prefix("\u{feff}") else input).split('\n') {
-    invariant points_of(profile) + samples_in(_rest.remaining()) == samples_in(lines_of(input))
-    invariant line_number + _rest.remaining().size == lines_of(input).size and 0 <= line_number
-    invariant _rest.remaining() == lines_of(input)[line_number..]
-    invariant every done in lines_of(input)[..line_number] { is_accepted(done.trim()) }
+  spec var done: [[u8]] = []
+  var profile: Profile? = none
+  for line in text_lines(input) {
+    invariant done + _rest.remaining() == lines_of(input)
+    invariant points_of(profile) == samples_in(done)
+    invariant every text in done { is_accepted(text) }
 
-    line_number += 1
-    line = raw_line.trim()
-    if line.is_empty() or (profile is none and is_header(line)) { continue }
-
-    add_sample(edit profile, line) catch problem { fail ParseError.bad_line(line_number, problem) }
+    spec done += [line.text]
+    if profile is none and is_header(line.text) { continue }
+    add_sample(edit profile, line.text) catch problem {
+      fail ParseError.bad_line(line.number, problem)
+    }
   }
 
   profile else fail ParseError.no_samples
