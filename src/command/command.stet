@@ -2,13 +2,13 @@
 pub module
 
 import clearance
-import csv
 import geometry { Profile }
 import io
 import simplify { simplify }
 import storage { Store, StoreError }
 import clearance/line { Radio }
 import formats/catalog { Entry, PathName }
+import formats/catalog_csv
 import formats/changes_csv
 import formats/clearance_csv
 import formats/csv_input
@@ -278,13 +278,7 @@ fn list(store: Store, path: PathName?) -> Text {
     none => store.catalog.entries()
   }
 
-  var table = csv.Writer.for_programs(',', line_ending: :lf)
-  table.write_row(["path", "revision", "samples"])
-  for entry in entries {
-    table.write_row([entry.path, "{entry.revision}", "{entry.sample_count}"])
-  }
-
-  table.take_text()
+  catalog_csv.render(entries)
 }
 
 // Opening the store has checked its catalog. This goes on past a bad revision, to name them all.

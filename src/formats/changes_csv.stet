@@ -3,6 +3,7 @@ pub module
 
 import geometry { Profile }
 import geometry/changes { Change }
+import ./csv_output { cell, digits_for }
 
 // The text that stands for these changes between two surveys: the header, and then a line for each.
 pub spec fn spelling(listed: [Change], before: Profile, after: Profile) -> [u8] {
@@ -31,10 +32,6 @@ spec fn label_for(change: Change) -> [u8] {
   }
 }
 
-internal spec fn digits_for(number: Int?) -> [u8] {
-  if number is some(known) { signed_decimal(known) } else { [] }
-}
-
 pub fn render(before: Profile, after: Profile) -> Text {
   claim result.bytes == spelling(changes.between(before, after), before, after)
 
@@ -53,8 +50,4 @@ fn kind_of(change: Change) -> Str {
   before = change.before else return "added"
   after = change.after else return "removed"
   if after > before { "raised" } else { "lowered" }
-}
-
-internal fn cell(number: Int?) -> Text {
-  if number is some(known) { "{known}" } else { "" }
 }

@@ -2,7 +2,7 @@
 pub module
 
 import clearance { Row }
-import ./changes_csv { cell, digits_for }
+import ./csv_output { cell, digits_for }
 
 // The text that stands for these rows: the header, and then a line for each.
 pub spec fn spelling(rows: [Row], has_was: Bool) -> [u8] {
