@@ -95,6 +95,12 @@ pub fn run(folder: Path, command: Command) -> u8 {
 }
 
 fn answer_to(folder: Path, command: Command) -> Answer {
+  claim if succeeds and command is :clearance(path, _, options) {
+    any storage.open(opened) returned store {
+      opened == folder and is_checked(result.output.bytes, result.is_short, store, path, options)
+    }
+  }
+
   output = match command {
     :add(path, file) => add(folder, path, file.path())
     :show(path, options) => show(storage.open(folder), path, options)
