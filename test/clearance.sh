@@ -49,12 +49,12 @@ awk 'BEGIN {
     printf "%.0f,%.0f,-100,%.0f,short\n", middle - 24999999, middle + 24999999, middle
 }' | cmp - rows.csv
 
-# A million of the longest spans again, on poles that stand between the samples of a steady slope.
+# A million of the longest spans again, on supports that stand between the samples of a steady slope.
 # Every top is about a third of a centimetre above a whole one, and the slope cancels out.
 awk 'BEGIN { for (i = 0; i <= 1000001; i++) printf "%.0f,%.0f\n", i * 1e8 - 1, i * 33333333 }' \
   | "$PROGRAM" db import ramp -
-sed '1s/elevation/height/' wire.csv > poles.csv
-clearance 6 ramp poles.csv --breaches --since 1
+sed '1s/elevation/height/' wire.csv > heights.csv
+clearance 6 ramp heights.csv --breaches --since 1
 awk 'BEGIN {
   for (middle = 5e7; middle < 1e14; middle += 1e8)
     printf "%.0f,%.0f,-100,%.0f,short,-100\n", middle - 24999999, middle + 24999999, middle

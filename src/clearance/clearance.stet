@@ -15,7 +15,7 @@ pub type Clearance = Int where -4 * max_centimetres <= it <= 4 * max_centimetres
 pub data Least { place: Centimetres, clearance: Clearance }
 
 // Whether the survey covers these places, and the foot of each support that's given by its height.
-fn can_check(span: Span, ground: Profile, from: Centimetres, to: Centimetres) -> Bool {
+fn can_measure(span: Span, ground: Profile, from: Centimetres, to: Centimetres) -> Bool {
   ground.reaches(from, to) and can_stand(span.start, ground) and can_stand(span.end, ground)
 }
 
@@ -31,7 +31,8 @@ fn least_between(
   from: Centimetres,
   to: Centimetres,
 ) -> Least {
-  require span.start.distance <= from <= to <= span.end.distance, can_check(span, ground, from, to)
+  require span.start.distance <= from <= to <= span.end.distance,
+    can_measure(span, ground, from, to)
 
   claim is_least(result, span, radio, ground, from, to)
   claim every height: Clearance {
@@ -86,67 +87,67 @@ pub fn covers(ground: Profile, spans: [Span]) -> Bool {
   spans.all(span => ground.reaches(span.start.distance, span.end.distance))
 }
 
-// What a line is checked against, and whether its rows are breaches or whole spans.
-pub data Check { radio: Radio?, need: Need, lists_breaches: Bool }
+// What a line is measured against, and whether its rows are breaches or whole spans.
+pub data Query { radio: Radio?, need: Need, lists_breaches: Bool }
 
-pub fn rows_for(spans: [Span], ground: Profile, earlier: Profile?, check: Check) -> List<Row> {
+pub fn rows_for(spans: [Span], ground: Profile, earlier: Profile?, query: Query) -> List<Row> {
   require covers(ground, spans)
 
   claim every row in result {
-    any span in spans { is_row_of(row, span, ground, earlier, check) }
+    any span in spans { is_row_of(row, span, ground, earlier, query) }
   }
 
-  claim every span in spans { reports_all(result, span, ground, check) }
-  claim check.lists_breaches or result.size == spans.size
+  claim every span in spans { reports_all(result, span, ground, query) }
+  claim query.lists_breaches or result.size == spans.size
 
   var rows = List<Row>()
   for at, span in spans {
     invariant every row in rows {
-      any done in spans { is_row_of(row, done, ground, earlier, check) }
+      any done in spans { is_row_of(row, done, ground, earlier, query) }
     }
 
-    invariant every done in spans[..at] { reports_all(rows, done, ground, check) }
-    invariant check.lists_breaches or rows.size == at
+    invariant every done in spans[..at] { reports_all(rows, done, ground, query) }
+    invariant query.lists_breaches or rows.size == at
 
-    rows.append(span_rows(span, ground, earlier, check))
+    rows.append(span_rows(span, ground, earlier, query))
   }
 
   rows
 }
 
-fn span_rows(span: Span, ground: Profile, earlier: Profile?, check: Check) -> List<Row> {
+fn span_rows(span: Span, ground: Profile, earlier: Profile?, query: Query) -> List<Row> {
   require ground.reaches(span.start.distance, span.end.distance)
 
-  claim every row in result { is_row_of(row, span, ground, earlier, check) }
-  claim reports_all(result, span, ground, check)
-  claim check.lists_breaches or result.size == 1
+  claim every row in result { is_row_of(row, span, ground, earlier, query) }
+  claim reports_all(result, span, ground, query)
+  claim query.lists_breaches or result.size == 1
 
-  extents: List<Extent> = if check.lists_breaches {
-    breaches_of(span, check.radio, ground, check.need)
+  extents: List<Extent> = if query.lists_breaches {
+    breaches_of(span, query.radio, ground, query.need)
   } else {
     [Extent { from: span.start.distance, to: span.end.distance }]
   }
 
-  extents.map(extent => row_for(extent, span, ground, earlier, check))
+  extents.map(extent => row_for(extent, span, ground, earlier, query))
 }
 
-fn row_for(extent: Extent, span: Span, ground: Profile, earlier: Profile?, check: Check) -> Row {
+fn row_for(extent: Extent, span: Span, ground: Profile, earlier: Profile?, query: Query) -> Row {
   require span.start.distance <= extent.from <= extent.to <= span.end.distance
   require ground.reaches(span.start.distance, span.end.distance)
 
   claim result.from == extent.from and result.to == extent.to
-  claim is_least(result.least, span, check.radio, ground, extent.from, extent.to)
+  claim is_least(result.least, span, query.radio, ground, extent.from, extent.to)
   claim result.is_short
-    == not is_clear_between(span, check.radio, ground, extent.from, extent.to, check.need)
-  claim is_former_least(result.was, span, check.radio, earlier, extent.from, extent.to)
+    == not is_clear_between(span, query.radio, ground, extent.from, extent.to, query.need)
+  claim is_former_least(result.was, span, query.radio, earlier, extent.from, extent.to)
 
   Extent { from, to } = extent
-  least = least_between(span, check.radio, ground, from, to)
-  was: Clearance? = if earlier is some(survey) and can_check(span, survey, from, to) {
-    least_between(span, check.radio, survey, from, to).clearance
+  least = least_between(span, query.radio, ground, from, to)
+  was: Clearance? = if earlier is some(survey) and can_measure(span, survey, from, to) {
+    least_between(span, query.radio, survey, from, to).clearance
   } else {
     none
   }
 
-  Row { from, to, least, is_short: least.clearance < check.need, was }
+  Row { from, to, least, is_short: least.clearance < query.need, was }
 }

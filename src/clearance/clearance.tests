@@ -135,7 +135,7 @@ fn model_breaches(scene: Scene, need: Need) -> List<Row> {
 }
 
 fn breach_rows(scene: Scene, need: Need) -> List<Row> {
-  rows_for([scene.span], scene.ground, none, Check {
+  rows_for([scene.span], scene.ground, none, Query {
     radio: scene.radio,
     need,
     lists_breaches: true,
@@ -170,8 +170,8 @@ test "an earlier survey adds its least to each row that it covers, and changes n
 ) {
   Scene { span, radio, ground } = now.scene()
   earlier = before.scene().ground
-  check = Check { radio, need: need.abs(), lists_breaches }
-  expected = rows_for([span], ground, none, check).map(row => {
+  query = Query { radio, need: need.abs(), lists_breaches }
+  expected = rows_for([span], ground, none, query).map(row => {
     (from, to) = if now.has_heights {
       (span.start.distance, span.end.distance)
     } else {
@@ -185,7 +185,7 @@ test "an earlier survey adds its least to each row that it covers, and changes n
     }
   })
 
-  expect rows_for([span], ground, earlier, check) == expected
+  expect rows_for([span], ground, earlier, query) == expected
 }
 
 test "moving the whole survey up or down changes no row of a line of heights" (
@@ -196,8 +196,8 @@ test "moving the whole survey up or down changes no row of a line of heights" (
 ) {
   Scene { span, radio, ground } = Sketch { ..sketch, has_heights: true, is_huge: false }.scene()
   moved = profile(ground.points.map(sample => point(sample.distance, sample.elevation + shift)))
-  check = Check { radio, need: need.abs(), lists_breaches }
-  expect rows_for([span], moved, ground, check) == rows_for([span], ground, moved, check)
+  query = Query { radio, need: need.abs(), lists_breaches }
+  expect rows_for([span], moved, ground, query) == rows_for([span], ground, moved, query)
 }
 
 type Position = Int where 1 <= it <= 40

@@ -131,19 +131,19 @@ pub spec fn is_row_of(
   span: Span,
   ground: Profile,
   earlier: Profile?,
-  check: Check,
+  query: Query,
 ) -> Bool {
   Row { from, to, least, is_short, was } = row
-  is_extent = if check.lists_breaches {
-    is_breach(span, check.radio, ground, from, to, check.need)
+  is_extent = if query.lists_breaches {
+    is_breach(span, query.radio, ground, from, to, query.need)
   } else {
     from == span.start.distance and to == span.end.distance
   }
 
   is_extent
-    and is_least(least, span, check.radio, ground, from, to)
-    and is_short == not is_clear_between(span, check.radio, ground, from, to, check.need)
-    and is_former_least(was, span, check.radio, earlier, from, to)
+    and is_least(least, span, query.radio, ground, from, to)
+    and is_short == not is_clear_between(span, query.radio, ground, from, to, query.need)
+    and is_former_least(was, span, query.radio, earlier, from, to)
 }
 
 // Whether `was` is the least clearance over the earlier survey, rounded down, or is none because no
@@ -170,9 +170,9 @@ pub spec fn is_former_least(
 }
 
 // Whether each of the span's short places is in a row that says so.
-pub spec fn reports_all(rows: [Row], span: Span, ground: Profile, check: Check) -> Bool {
+pub spec fn reports_all(rows: [Row], span: Span, ground: Profile, query: Query) -> Bool {
   every place in span.start.distance..span.end.distance + 1 {
-    is_clear(span, check.radio, ground, place, check.need)
+    is_clear(span, query.radio, ground, place, query.need)
       or any row in rows { row.is_short and row.from <= place <= row.to }
   }
 }

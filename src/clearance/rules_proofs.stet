@@ -37,28 +37,28 @@ proof fn headroom_at_support(
 // A span's `was` is the least that its row has when the earlier survey is the one that's checked.
 pub proof fn was_is_earlier_least(
   span: Span,
-  check: Check,
+  query: Query,
   ground: Profile,
   earlier: Profile,
   since: Profile?,
   row: Row,
   earlier_row: Row,
 ) {
-  require not check.lists_breaches, covers(earlier, [span])
-  require is_row_of(row, span, ground, earlier, check)
-  require is_row_of(earlier_row, span, earlier, since, check)
+  require not query.lists_breaches, covers(earlier, [span])
+  require is_row_of(row, span, ground, earlier, query)
+  require is_row_of(earlier_row, span, earlier, since, query)
   claim row.was == earlier_row.least.clearance
 
   Least { place, clearance } = earlier_row.least
   if row.was is some(was) {
     if was > clearance {
-      is_clear_lower(span, check.radio, earlier, place, was, clearance + 1)
+      is_clear_lower(span, query.radio, earlier, place, was, clearance + 1)
     }
 
     prove every other in row.from..row.to + 1 {
-      if was < clearance { is_clear(span, check.radio, earlier, other, was + 1) }
+      if was < clearance { is_clear(span, query.radio, earlier, other, was + 1) }
     } by {
-      is_clear_lower(span, check.radio, earlier, other, clearance, was + 1)
+      is_clear_lower(span, query.radio, earlier, other, clearance, was + 1)
     }
   }
 }

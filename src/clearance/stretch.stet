@@ -75,7 +75,7 @@ fn stretch_from(
   limit: Centimetres,
 ) -> Stretch {
   require span.start.distance <= from <= limit <= span.end.distance
-  require can_check(span, ground, from, limit)
+  require can_measure(span, ground, from, limit)
 
   claim result.span == span and result.radio == radio and result.from == from and result.to <= limit
   claim result.lies_on(ground)

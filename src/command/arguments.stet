@@ -32,19 +32,19 @@ pub fn Arguments.folder(self) -> Path {
 pub type Command =
   // store a CSV file, or - for standard input, as the path's next revision
   | add(path: PathName, file: cli.FileOrDash)
-  | show(path: PathName, Show)                     // print a revision as CSV
+  | show(path: PathName, ShowOptions)              // print a revision as CSV
   | diff(path: PathName, before: Int, after: Int)  // list the changes between two revisions
   // check a line's clearance, given its supports in a CSV file, or - for standard input
-  | clearance(path: PathName, file: cli.FileOrDash, Clearance)
+  | clearance(path: PathName, file: cli.FileOrDash, ClearanceOptions)
   | list(path: PathName?)  // list the revisions of one path, or of all
   | check                  // read every revision, and report any damage
 
-pub data Show {
+pub data ShowOptions {
   revision: Int?,         // which revision, if not the latest
   tolerance: Tolerance?,  // simplify it, staying at most this far above the ground
 }
 
-pub data Clearance {
+pub data ClearanceOptions {
   revision: Int?,    // which revision, if not the latest
   need: Need = 0,    // a place with less clearance than this is short
   radio: Positive?,  // check a radio link at this frequency
@@ -56,11 +56,11 @@ pub data Clearance {
 pub Arguments is cli.Cli { store as "STORE", command as "COMMAND" }
 pub Command is cli.Cli { add as "import" }
 
-pub Show is cli.Cli {
+pub ShowOptions is cli.Cli {
   revision as "-r --revision N", tolerance as "-t --tolerance CM"
 }
 
-pub Clearance is cli.Cli {
+pub ClearanceOptions is cli.Cli {
   revision as "-r --revision N",
   need as "--need CM",
   radio as "--radio MHZ",

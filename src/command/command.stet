@@ -17,7 +17,7 @@ import formats/csv_input
 import formats/line_csv
 import formats/profile_csv
 import geometry/changes
-import ./arguments { Clearance, Command, Show }
+import ./arguments { ClearanceOptions, Command, ShowOptions }
 
 const usual_earth_radius_km = 8495
 
@@ -43,7 +43,7 @@ pub fn run(folder: Path, command: Command) -> u8 {
     any storage.open(opened) returned store {
       opened == folder
         and io.printed() is some(output)
-        and is_checked(output, result == 6, store, path, options)
+        and is_measured(output, result == 6, store, path, options)
     }
   }
 
@@ -97,7 +97,7 @@ pub fn run(folder: Path, command: Command) -> u8 {
 fn answer_to(folder: Path, command: Command) -> Answer {
   claim if succeeds and command is :clearance(path, _, options) {
     any storage.open(opened) returned store {
-      opened == folder and is_checked(result.output.bytes, result.is_short, store, path, options)
+      opened == folder and is_measured(result.output.bytes, result.is_short, store, path, options)
     }
   }
 
@@ -106,7 +106,7 @@ fn answer_to(folder: Path, command: Command) -> Answer {
     :show(path, options) => show(storage.open(folder), path, options)
     :diff(path, before, after) => diff(storage.open(folder), path, before, after)
     :clearance(path, file, options) =>
-      return check_line(storage.open(folder), path, file.path(), options)
+      return measure_clearance(storage.open(folder), path, file.path(), options)
     :list(path) => list(storage.open(folder), path)
     :check => check(storage.open(folder))
   }
@@ -120,7 +120,7 @@ fn add(folder: Path, path: PathName, file: Path?) -> Text {
   "stored revision {entry.revision} of {path}: {entry.sample_count.with_noun("sample", "samples")}\n"
 }
 
-fn show(store: Store, path: PathName, options: Show) -> Text {
+fn show(store: Store, path: PathName, options: ShowOptions) -> Text {
   claim if succeeds { is_shown(result.bytes, store, path, options) }
   claim fails == (find failed _ or Store.load failed _)
 
@@ -136,9 +136,14 @@ fn diff(store: Store, path: PathName, before: Int, after: Int) -> Text {
   changes_csv.render(store.load(find(store, path, before)), store.load(find(store, path, after)))
 }
 
-fn check_line(store: Store, path: PathName, file: Path?, options: Clearance) -> Answer {
+fn measure_clearance(
+  store: Store,
+  path: PathName,
+  file: Path?,
+  options: ClearanceOptions,
+) -> Answer {
   claim if succeeds {
-    is_checked(result.output.bytes, result.is_short, store, path, options)
+    is_measured(result.output.bytes, result.is_short, store, path, options)
   }
 
   ground = store.load(find(store, path, options.revision))
@@ -148,18 +153,18 @@ fn check_line(store: Store, path: PathName, file: Path?, options: Clearance) -> 
     fail BeyondSurvey { first: ground.first().distance, last: ground.last().distance }
   }
 
-  rows = clearance.rows_for(spans, ground, earlier, check_of(options))
+  rows = clearance.rows_for(spans, ground, earlier, query_of(options))
   Answer {
     output: clearance_csv.render(rows, options.since is not none),
     is_short: rows.any(row => row.is_short),
   }
 }
 
-fn check_of(options: Clearance) -> clearance.Check {
-  clearance.Check { radio: radio_of(options), need: options.need, lists_breaches: options.breaches }
+fn query_of(options: ClearanceOptions) -> clearance.Query {
+  clearance.Query { radio: radio_of(options), need: options.need, lists_breaches: options.breaches }
 }
 
-fn radio_of(options: Clearance) -> Radio? {
+fn radio_of(options: ClearanceOptions) -> Radio? {
   Radio { megahertz: try options.radio, earth_radius_km: options.earth else usual_earth_radius_km }
 }
 

@@ -12,7 +12,7 @@ spec fn was_loaded(survey: Profile, store: Store, path: PathName, revision: Int?
 
 // Whether `output` is the revision that `show` was asked for, raw or at the tolerance that was
 // given.
-spec fn is_shown(output: [u8], store: Store, path: PathName, options: Show) -> Bool {
+spec fn is_shown(output: [u8], store: Store, path: PathName, options: ShowOptions) -> Bool {
   any Store.load returned survey {
     was_loaded(survey, store, path, options.revision) and match options.tolerance {
       none => output == profile_csv.spelling(survey.points)
@@ -34,12 +34,12 @@ spec fn is_diff(output: [u8], store: Store, path: PathName, first: Int, second: 
 
 // Whether `output` has the rows for the line that was read, with the revisions and options that
 // were given, and `is_short` says whether any place on that line is short.
-spec fn is_checked(
+spec fn is_measured(
   output: [u8],
   is_short: Bool,
   store: Store,
   path: PathName,
-  options: Clearance,
+  options: ClearanceOptions,
 ) -> Bool {
   any clearance.rows_for(spans, ground, earlier, asked) returned rows {
     (any line_csv.parse returned parsed { parsed == spans })
@@ -59,7 +59,7 @@ spec fn is_checked(
   }
 }
 
-spec fn is_asked(asked: clearance.Check, options: Clearance) -> Bool {
+spec fn is_asked(asked: clearance.Query, options: ClearanceOptions) -> Bool {
   asked.need == options.need
     and asked.lists_breaches == options.breaches
     and asked.radio?.megahertz == options.radio

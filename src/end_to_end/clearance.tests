@@ -142,10 +142,10 @@ test "with heights, was_cm is empty unless the other revision covers both suppor
 test "a span's was_cm is its least_cm over that revision" with scenarios {
   with_vale(() => {
     write_file("heights.csv", "{height_header}7,1600,700\n25013,1500,400\n44999,0,3\n1999999,900,0")
-    check = "db clearance vale heights.csv {each("--need 600", "--radio 6000 --earth 4247")}"
+    command = "db clearance vale heights.csv {each("--need 600", "--radio 6000 --earth 4247")}"
     (checked, other) = each((1, 2), (2, 1))
-    now = run_command("{check} -r {checked} --since {other}").stdout.lines()
-    before = run_command("{check} -r {other}").stdout.lines()
+    now = run_command("{command} -r {checked} --since {other}").stdout.lines()
+    before = run_command("{command} -r {other}").stdout.lines()
     expect now.size == 4 and before.size == 4
     for row in 1..4 {
       expect now[row].split(',').get(5) == before[row].split(',').get(2)

@@ -1,34 +1,35 @@
-// Reads the supports of a line from CSV, with a row such as `30000,11900,600` for each.
+// Reads a line file, which has a line of CSV such as `30000,11900,600` for each support.
 pub module
 
 import clearance/line { Height, Level, Sag, Span, Support, max_span }
 import ./csv_input { ParseError, Problem, lines_of, number_in, parse_number, text_lines }
 
-// What the header says that the second column holds, and what to say of a row that can't be read.
+// What the header says that the second column holds, and what to say of a line that can't be read.
 table Column | malformed: Problem {
   elevations | :not_a_support_by_elevation
   heights    | :not_a_support_by_height
 }
 
 // The sag is that of the span which starts here.
-data Row { support: Support, sag: Sag }
+data SupportAndSag { support: Support, sag: Sag }
 
-spec fn supports_in(lines: [[u8]], column: Column) -> [Row] {
+spec fn supports_in(lines: [[u8]], column: Column) -> [SupportAndSag] {
   lines.filter_map(line => support_in(line, column))
 }
 
-// The support that a row stands for: a distance, a level and a sag, with commas between them.
-spec fn support_in(row: [u8], column: Column) -> Row? {
-  (first, some(rest)) = row.cut(',') else return none
+// The support that a line of text stands for: a distance, a level and a sag, with commas between
+// them.
+spec fn support_in(line: [u8], column: Column) -> SupportAndSag? {
+  (first, some(rest)) = line.cut(',') else return none
   (second, some(third)) = rest.cut(',') else return none
   (distance, number, sag) = (try number_in(first), try number_in(second), try number_in(third))
   if sag < 0 or (column is :heights and number < 0) { return none }
   level: Level = if column is :heights { :height(number) } else { :elevation(number) }
-  Row { support: Support { distance, level }, sag }
+  SupportAndSag { support: Support { distance, level }, sag }
 }
 
-spec fn is_header(row: [u8], column: Column) -> Bool {
-  (first, some(rest)) = row.cut(',') else return false
+spec fn is_header(line: [u8], column: Column) -> Bool {
+  (first, some(rest)) = line.cut(',') else return false
   (second, some(third)) = rest.cut(',') else return false
   first.trim().equals_no_case_ascii("distance_cm")
     and second.trim()
@@ -36,12 +37,12 @@ spec fn is_header(row: [u8], column: Column) -> Bool {
     and third.trim().equals_no_case_ascii("sag_cm")
 }
 
-spec fn is_accepted(row: [u8], column: Column) -> Bool {
-  is_header(row, column) or support_in(row, column) is not none
+spec fn is_accepted(line: [u8], column: Column) -> Bool {
+  is_header(line, column) or support_in(line, column) is not none
 }
 
-// Whether these lines have this column's header, and the spans are their rows, read as it says. No
-// line is passed over unless it's that same header.
+// Whether these lines have this column's header, and the spans join their supports, read as it
+// says. No line is passed over unless it's that same header.
 spec fn is_read_as(spans: [Span], lines: [[u8]], column: Column) -> Bool {
   (any line in lines { is_header(line, column) })
     and joins(spans, supports_in(lines, column))
@@ -49,7 +50,7 @@ spec fn is_read_as(spans: [Span], lines: [[u8]], column: Column) -> Bool {
 }
 
 // Whether there's a span from each support to the next, with the first one's sag.
-spec fn joins(spans: [Span], supports: [Row]) -> Bool {
+spec fn joins(spans: [Span], supports: [SupportAndSag]) -> Bool {
   spans.size == max(supports.size - 1, 0) and every i, span in spans {
     span.start == supports[i].support
       and span.sag == supports[i].sag
@@ -63,8 +64,8 @@ pub fn parse(input: [u8]) -> List<Span> fails ParseError {
   }
 
   spec var done: [[u8]] = []
-  spec var supports: [Row] = []
-  var spans = List<Span>(), previous: Row? = none, previous_number = 0
+  spec var supports: [SupportAndSag] = []
+  var spans = List<Span>(), previous: SupportAndSag? = none, previous_number = 0
   var column: Column? = none
   for line in text_lines(input) {
     invariant done + _rest.remaining() == lines_of(input)
@@ -102,12 +103,12 @@ pub fn parse(input: [u8]) -> List<Span> fails ParseError {
   spans
 }
 
-// Returns none unless the row is a header.
-fn column_named_by(row: [u8]) -> Column? {
-  claim every column: Column { (result == column) == is_header(row, column) }
-  claim every column: Column { result is none or support_in(row, column) is none }
+// Returns none unless the line is a header.
+fn column_named_by(line: [u8]) -> Column? {
+  claim every column: Column { (result == column) == is_header(line, column) }
+  claim every column: Column { result is none or support_in(line, column) is none }
 
-  (distance, level, sag) = try fields_of(row)
+  (distance, level, sag) = try fields_of(line)
   if not is_name(distance, "distance_cm") or not is_name(sag, "sag_cm") { return none }
   if is_name(level, "elevation_cm") { return :elevations }
   if is_name(level, "height_cm") { :heights } else { none }
@@ -115,15 +116,20 @@ fn column_named_by(row: [u8]) -> Column? {
 
 fn is_name(field: [u8], name: Str) -> Bool { field.trim().equals_no_case_ascii(name) }
 
-fn fields_of(row: [u8]) -> ([u8], [u8], [u8])? {
-  (first, some(rest)) = row.cut(',') else return none
+fn fields_of(line: [u8]) -> ([u8], [u8], [u8])? {
+  (first, some(rest)) = line.cut(',') else return none
   (second, some(third)) = rest.cut(',') else return none
   (first, second, third)
 }
 
-// Returns this row's support, and adds the span that ends there, unless it's the first.
-fn add_support(edit spans: List<Span>, previous: Row?, row: [u8], column: Column) -> Row {
-  end = parse_support(row, column)
+// Returns this line's support, and adds the span that ends there, unless it's the first.
+fn add_support(
+  edit spans: List<Span>,
+  previous: SupportAndSag?,
+  line: [u8],
+  column: Column,
+) -> SupportAndSag {
+  end = parse_support(line, column)
   start = previous else return end
   length = end.support.distance - start.support.distance
   if length <= 0 { fail Problem.out_of_order }
@@ -132,11 +138,11 @@ fn add_support(edit spans: List<Span>, previous: Row?, row: [u8], column: Column
   end
 }
 
-fn parse_support(row: [u8], column: Column) -> Row {
-  claim if succeeds { support_in(row, column) == result }
+fn parse_support(line: [u8], column: Column) -> SupportAndSag {
+  claim if succeeds { support_in(line, column) == result }
 
-  (distance, level, sag) = fields_of(row) else fail column.malformed
-  Row {
+  (distance, level, sag) = fields_of(line) else fail column.malformed
+  SupportAndSag {
     support: Support {
       distance: parse_number(distance, column.malformed),
       level: parse_level(level, column),
