@@ -4,7 +4,7 @@ import big { Integer }
 import geometry { Point, Profile, max_centimetres }
 import ./line { Radio, Span, Support }
 
-data Fraction { top: Integer, bottom: Integer }
+data Fraction { numerator: Integer, denominator: Integer }
 
 fn product(factors: [Int]) -> Integer {
   var total = Integer.from_int(1)
@@ -12,14 +12,14 @@ fn product(factors: [Int]) -> Integer {
   total
 }
 
-fn fraction(top: [Int], bottom: [Int]) -> Fraction {
-  Fraction { top: product(top), bottom: product(bottom) }
+fn fraction(numerator: [Int], denominator: [Int]) -> Fraction {
+  Fraction { numerator: product(numerator), denominator: product(denominator) }
 }
 
 fn Fraction.minus(self, other: Fraction) -> Fraction {
   Fraction {
-    top: @top.mul(other.bottom).sub(other.top.mul(@bottom)),
-    bottom: @bottom.mul(other.bottom),
+    numerator: @numerator.mul(other.denominator).sub(other.numerator.mul(@denominator)),
+    denominator: @denominator.mul(other.denominator),
   }
 }
 
@@ -40,7 +40,10 @@ fn ground_at(ground: Profile, place: Int) -> Fraction {
 }
 
 fn Fraction.times(self, other: Fraction) -> Fraction {
-  Fraction { top: @top.mul(other.top), bottom: @bottom.mul(other.bottom) }
+  Fraction {
+    numerator: @numerator.mul(other.numerator),
+    denominator: @denominator.mul(other.denominator),
+  }
 }
 
 fn top_of(support: Support, ground: Profile) -> Fraction {
@@ -50,8 +53,8 @@ fn top_of(support: Support, ground: Profile) -> Fraction {
   }
 }
 
-fn floor(top: Integer, bottom: Integer) -> Integer {
-  (top.div_rem_floor(bottom) else panic("no divisor is 0")).quotient
+fn floor(numerator: Integer, denominator: Integer) -> Integer {
+  (numerator.div_rem_floor(denominator) else panic("no divisor is 0")).quotient
 }
 
 const fine_bits = 256
@@ -64,16 +67,16 @@ pub fn fine_clearance(span: Span, radio: Radio?, ground: Profile, place: Int) ->
     .minus(start.minus(end).times(fraction([a], [a + b])))
     .minus(fraction([4, span.sag, a, b], [a + b, a + b]))
     .minus(ground_at(ground, place))
-  link = radio else return floor(wire.top.shl(fine_bits), wire.bottom)
+  link = radio else return floor(wire.numerator.shl(fine_bits), wire.denominator)
 
   rest = wire.minus(fraction([a, b], [200_000, link.earth_radius_km]))
   square = floor(
-    product([-10_800, a, b]).mul(rest.bottom.shl(fine_bits).pow(2)),
+    product([-10_800, a, b]).mul(rest.denominator.shl(fine_bits).pow(2)),
     product([link.megahertz, a + b]),
   ).neg()
   root = square.magnitude.sqrt().to_integer()
   zone = if root.mul(root) == square { root } else { root.add_int(1) }
-  floor(rest.top.shl(fine_bits).sub(zone), rest.bottom)
+  floor(rest.numerator.shl(fine_bits).sub(zone), rest.denominator)
 }
 
 pub fn clearance(span: Span, radio: Radio?, ground: Profile, place: Int) -> Int {

@@ -1,26 +1,33 @@
 // What clearance means, for the claims. These share no arithmetic with the code.
 part of clearance
 
-// The bottom is always positive.
-spec data Fraction { top: Int, bottom: Int }
+// The denominator is always positive.
+spec data Fraction { numerator: Int, denominator: Int }
 
 spec fn Fraction.minus(self, other: Fraction) -> Fraction {
-  Fraction { top: @top * other.bottom - other.top * @bottom, bottom: @bottom * other.bottom }
+  Fraction {
+    numerator: @numerator * other.denominator - other.numerator * @denominator,
+    denominator: @denominator * other.denominator,
+  }
 }
 
 // Whether it's at least the square root of `square`.
 spec fn Fraction.reaches_root(self, square: Fraction) -> Bool {
-  @top >= 0 and @top * @top * square.bottom >= square.top * @bottom * @bottom
+  @numerator >= 0
+    and @numerator * @numerator * square.denominator
+      >= square.numerator * @denominator * @denominator
 }
 
 // The unrounded elevation of the ground, which runs straight between its samples.
 spec fn ground_at(samples: [Point], place: Int) -> Fraction {
   index = samples.find_last_where(sample => sample.distance <= place) else 0
-  before = samples.get(index) else return Fraction { top: 0, bottom: 1 }
-  after = samples.get(index + 1) else return Fraction { top: before.elevation, bottom: 1 }
+  before = samples.get(index) else return Fraction { numerator: 0, denominator: 1 }
+  after = samples.get(index + 1)
+    else return Fraction { numerator: before.elevation, denominator: 1 }
   Fraction {
-    top: before.elevation * (after.distance - place) + after.elevation * (place - before.distance),
-    bottom: after.distance - before.distance,
+    numerator: before.elevation * (after.distance - place)
+      + after.elevation * (place - before.distance),
+    denominator: after.distance - before.distance,
   }
 }
 
@@ -28,8 +35,11 @@ spec fn ground_at(samples: [Point], place: Int) -> Fraction {
 spec fn top_elevation(support: Support, ground: Profile) -> Fraction {
   foot = ground_at(ground.points, support.distance)
   match support.level {
-    :elevation(elevation) => Fraction { top: elevation, bottom: 1 }
-    :height(height) => Fraction { top: foot.top + height * foot.bottom, bottom: foot.bottom }
+    :elevation(elevation) => Fraction { numerator: elevation, denominator: 1 }
+    :height(height) => Fraction {
+      numerator: foot.numerator + height * foot.denominator,
+      denominator: foot.denominator,
+    }
   }
 }
 
@@ -56,19 +66,23 @@ spec fn headroom(
 
   (a, b) = (place - span.start.distance, span.end.distance - place)
   Elevations { start, end, ground } = given
-  (square, bottoms) = ((a + b) * (a + b), start.bottom * end.bottom)
-  chord = start.top * end.bottom * b + end.top * start.bottom * a
-  wire = chord * (a + b) - 4 * span.sag * a * b * bottoms
-  rest = Fraction { top: wire - height * square * bottoms, bottom: square * bottoms }.minus(ground)
+  (square, denominators) = ((a + b) * (a + b), start.denominator * end.denominator)
+  chord = start.numerator * end.denominator * b + end.numerator * start.denominator * a
+  wire = chord * (a + b) - 4 * span.sag * a * b * denominators
+  rest = Fraction {
+    numerator: wire - height * square * denominators,
+    denominator: square * denominators,
+  }.minus(ground)
+
   link = radio else return rest
-  rest.minus(Fraction { top: a * b, bottom: 200_000 * link.earth_radius_km })
+  rest.minus(Fraction { numerator: a * b, denominator: 200_000 * link.earth_radius_km })
 }
 
 // The square of 60% of the first Fresnel zone.
 spec fn zone_squared(span: Span, radio: Radio?, place: Int) -> Fraction {
   (a, b) = (place - span.start.distance, span.end.distance - place)
-  link = radio else return Fraction { top: 0, bottom: 1 }
-  Fraction { top: 10_800 * a * b, bottom: link.megahertz * (a + b) }
+  link = radio else return Fraction { numerator: 0, denominator: 1 }
+  Fraction { numerator: 10_800 * a * b, denominator: link.megahertz * (a + b) }
 }
 
 // Whether the true clearance at this place, with these elevations, is at least `height`.

@@ -27,9 +27,12 @@ proof fn headroom_at_support(
   height: Int,
 ) {
   require place == span.start.distance or place == span.end.distance
-  require (if place == span.start.distance { given.start } else { given.end })
-    == Fraction { ..given.ground, top: given.ground.top + height * given.ground.bottom }
-  claim headroom(span, radio, given, place, height).top == 0 by {
+  require (if place == span.start.distance { given.start } else { given.end }) == Fraction {
+    ..given.ground,
+    numerator: given.ground.numerator + height * given.ground.denominator,
+  }
+
+  claim headroom(span, radio, given, place, height).numerator == 0 by {
     cases place == span.start.distance
   }
 }
@@ -71,12 +74,14 @@ proof fn headroom_by_height(
   height: Int,
   other: Int,
 ) {
-  require given.start.bottom > 0, given.end.bottom > 0, given.ground.bottom > 0
+  require given.start.denominator > 0, given.end.denominator > 0, given.ground.denominator > 0
   claim {
     room = headroom(span, radio, given, place, height)
-    room.bottom > 0
-      and headroom(span, radio, given, place, other)
-        == Fraction { top: room.top + (height - other) * room.bottom, bottom: room.bottom }
+    room.denominator > 0
+      and headroom(span, radio, given, place, other) == Fraction {
+        numerator: room.numerator + (height - other) * room.denominator,
+        denominator: room.denominator,
+      }
   } by {
     cases radio is none
   }
@@ -97,5 +102,10 @@ proof fn is_clear_lower(
   headroom_by_height(span, radio, given, place, height, lower)
   (room, zone) = (headroom(span, radio, given, place, height), zone_squared(span, radio, place))
   more = headroom(span, radio, given, place, lower)
-  more_room_exceeds(room.top, more.top, zone.top * room.bottom * room.bottom, zone.bottom)
+  more_room_exceeds(
+    room.numerator,
+    more.numerator,
+    zone.numerator * room.denominator * room.denominator,
+    zone.denominator,
+  )
 }

@@ -25,7 +25,7 @@ fn incline_at(ground: Profile, distance: Centimetres) -> Incline {
 
 // The ground's elevation at this place, times the run.
 fn Incline.scaled_elevation(self, place: Centimetres) -> i128 {
-  claim result == @elevation_at(place).top
+  claim result == @elevation_at(place).numerator
 
   i128(@sample.elevation) * @run + i128(@rise) * (place - @sample.distance)
 }

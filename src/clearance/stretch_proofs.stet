@@ -2,11 +2,14 @@
 part of clearance
 
 spec fn Incline.elevation_at(self, place: Int) -> Fraction {
-  Fraction { top: @sample.elevation * @run + @rise * (place - @sample.distance), bottom: @run }
+  Fraction {
+    numerator: @sample.elevation * @run + @rise * (place - @sample.distance),
+    denominator: @run,
+  }
 }
 
 spec fn Top.elevation(self) -> Fraction {
-  Fraction { top: @whole * @divisor + @remainder, bottom: @divisor }
+  Fraction { numerator: @whole * @divisor + @remainder, denominator: @divisor }
 }
 
 spec fn Stretch.elevations_at(self, place: Int) -> Elevations {
@@ -50,7 +53,11 @@ spec fn Stretch.exact_room(self, place: Int, height: Int) -> Int {
   (a, b) = (place - @span.start.distance, @span.end.distance - place)
   chord = (@start.whole - height) * b + (@end.whole - height) * a
   wire = chord * @length() - @span.sag * 4 * (a * b)
-  @refined(@combined(wire, @incline.elevation_at(place).top, a * b), b * @length(), a * @length())
+  @refined(
+    @combined(wire, @incline.elevation_at(place).numerator, a * b),
+    b * @length(),
+    a * @length(),
+  )
 }
 
 // Whether room ≥ √(square / divisor).
@@ -76,10 +83,11 @@ proof fn clear_by_room(stretch: Stretch, place: Int, height: Int) {
 
   room = headroom(stretch.span, stretch.radio, stretch.elevations_at(place), place, height)
   zone = zone_squared(stretch.span, stretch.radio, place)
-  prove room.top == stretch.exact_room(place, height) by { cases stretch.radio is none }
-  prove room.bottom == stretch.exact_scale() by { cases stretch.radio is none }
-  prove zone.bottom == stretch.zone_divisor()
-  prove zone.top * room.bottom * room.bottom == stretch.zone_weight() * stretch.side_product(place)
+  prove room.numerator == stretch.exact_room(place, height) by { cases stretch.radio is none }
+  prove room.denominator == stretch.exact_scale() by { cases stretch.radio is none }
+  prove zone.denominator == stretch.zone_divisor()
+  prove zone.numerator * room.denominator * room.denominator
+    == stretch.zone_weight() * stretch.side_product(place)
   prove stretch.is_clear(place, height) == room.reaches_root(zone)
 }
 
