@@ -35,8 +35,8 @@ fn least_between(
     can_measure(span, ground, from, to)
 
   claim is_least(result, span, radio, ground, from, to)
-  claim every height: Clearance {
-    is_clear_between(span, radio, ground, from, to, height) == (height <= result.clearance)
+  claim every threshold: Clearance {
+    is_clear_between(span, radio, ground, from, to, threshold) == (threshold <= result.clearance)
   }
 
   var stretch = stretch_from(span, radio, ground, from, to)
@@ -48,9 +48,9 @@ fn least_between(
       and lowest.stretch.radio == radio
       and lowest.stretch.lies_on(ground)
     invariant not lowest.stretch.is_clear(lowest.place, lowest.clearance + 1)
-    invariant every height: Clearance {
-      if height <= lowest.clearance {
-        is_clear_between(span, radio, ground, from, stretch.to, height)
+    invariant every threshold: Clearance {
+      if threshold <= lowest.clearance {
+        is_clear_between(span, radio, ground, from, stretch.to, threshold)
       }
     }
 
@@ -60,11 +60,11 @@ fn least_between(
     lowest = lower(lowest, candidate)
   }
 
-  prove every height: Clearance {
-    if height > lowest.clearance { not is_clear(span, radio, ground, lowest.place, height) }
+  prove every threshold: Clearance {
+    if threshold > lowest.clearance { not is_clear(span, radio, ground, lowest.place, threshold) }
   } by {
-    if lowest.stretch.is_clear(lowest.place, height) {
-      clears_lower(lowest.stretch, lowest.place, height, lowest.clearance + 1)
+    if lowest.stretch.is_clear(lowest.place, threshold) {
+      clears_lower(lowest.stretch, lowest.place, threshold, lowest.clearance + 1)
     }
   }
 

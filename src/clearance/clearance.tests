@@ -142,7 +142,7 @@ fn breach_rows(scene: Scene, need: Need) -> List<Row> {
   })
 }
 
-test "the breaches are what a look at every place finds" (sketch: Sketch, need: model.Height) {
+test "the breaches are what a look at every place finds" (sketch: Sketch, need: model.Small) {
   scene = sketch.scene()
   expect breach_rows(scene, need.abs()) == model_breaches(scene, need.abs())
 }
@@ -165,7 +165,7 @@ test "at the limits of every number, a breach ends where the places stop being s
 test "an earlier survey adds its least to each row that it covers, and changes nothing else" (
   now: Sketch,
   before: Sketch,
-  need: model.Height,
+  need: model.Small,
   lists_breaches: Bool,
 ) {
   Scene { span, radio, ground } = now.scene()
@@ -191,7 +191,7 @@ test "an earlier survey adds its least to each row that it covers, and changes n
 test "moving the whole survey up or down changes no row of a line of heights" (
   sketch: Sketch,
   shift: i32,
-  need: model.Height,
+  need: model.Small,
   lists_breaches: Bool,
 ) {
   Scene { span, radio, ground } = Sketch { ..sketch, has_heights: true, is_huge: false }.scene()

@@ -50,7 +50,7 @@ fn Stretch.is_rising(self, place: Centimetres) -> Bool {
   // The zone's derivative is (b - a) × √(10,800 / (4 × a × b × MHZ × L)).
   growth = signed_square(slope).mul_int(4 * a * b).mul_int(radio.megahertz).mul_int(@span.length())
   zone_growth = signed_square(@scale().mul_int(b - a)).mul_int(10_800)
-  proof room_by_height(self, place, 0)
+  proof room_by_threshold(self, place, 0)
   prove @side_slope(place) == b - a and @side_product(place) == a * b
   prove growth.value()
     == 4 * signed_squared(@room_slope(place)) * @side_product(place) * @zone_divisor()

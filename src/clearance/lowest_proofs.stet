@@ -36,17 +36,17 @@ spec fn Stretch.trend(self, place: Int) -> Int {
 }
 
 // The room is never below its tangent, and a × b is never above its own.
-proof fn tangents(stretch: Stretch, place: Int, other: Int, height: Int) {
-  claim stretch.exact_room(other, height)
-    >= stretch.exact_room(place, height) + stretch.room_slope(place) * (other - place)
+proof fn tangents(stretch: Stretch, place: Int, other: Int, threshold: Int) {
+  claim stretch.exact_room(other, threshold)
+    >= stretch.exact_room(place, threshold) + stretch.room_slope(place) * (other - place)
   claim stretch.side_product(other)
     <= stretch.side_product(place) + stretch.side_slope(place) * (other - place)
 
   step = other - place
   bend = stretch.refined(stretch.combined(4 * stretch.span.sag, 0, -1), 0, 0)
   prove bend >= 0
-  prove stretch.exact_room(other, height)
-      == stretch.exact_room(place, height)
+  prove stretch.exact_room(other, threshold)
+      == stretch.exact_room(place, threshold)
         + stretch.room_slope(place) * step
         + bend * (step * step) by {
     cases stretch.radio is none
@@ -138,19 +138,19 @@ proof fn lead_keeps_up(
   }
 }
 
-proof fn clears_uphill(stretch: Stretch, place: Int, other: Int, height: Int) {
+proof fn clears_uphill(stretch: Stretch, place: Int, other: Int, threshold: Int) {
   require stretch.from <= place <= stretch.to, stretch.from <= other <= stretch.to
   require if stretch.trend(place) >= 0 { place < other } else { other < place }
-  require stretch.is_clear(place, height)
-  claim stretch.is_clear(other, height)
+  require stretch.is_clear(place, threshold)
+  claim stretch.is_clear(other, threshold)
 
-  clear_by_room(stretch, place, height)
-  clear_by_room(stretch, other, height)
-  tangents(stretch, place, other, height)
-  (room, slope) = (stretch.exact_room(place, height), stretch.room_slope(place))
+  clear_by_room(stretch, place, threshold)
+  clear_by_room(stretch, other, threshold)
+  tangents(stretch, place, other, threshold)
+  (room, slope) = (stretch.exact_room(place, threshold), stretch.room_slope(place))
   (sides, side_slope) = (stretch.side_product(place), stretch.side_slope(place))
   (weight, divisor) = (stretch.zone_weight(), stretch.zone_divisor())
-  (other_room, other_sides) = (stretch.exact_room(other, height), stretch.side_product(other))
+  (other_room, other_sides) = (stretch.exact_room(other, threshold), stretch.side_product(other))
   prove divisor > 0
   if stretch.radio is none {
     prove stretch.trend(place) == slope
@@ -158,7 +158,7 @@ proof fn clears_uphill(stretch: Stretch, place: Int, other: Int, height: Int) {
     prove weight == 0
     more_room_exceeds(room, other_room, 0, divisor)
   } else {
-    room_by_height(stretch, place, height)
+    room_by_threshold(stretch, place, threshold)
     prove weight > 0
     prove sides >= 0 and other_sides >= 0
     prove sides > 0 or side_slope != 0
@@ -209,20 +209,23 @@ proof fn exceeds_uphill(
   more_room_exceeds(room + slope * step, other_room, weight * other_sides, divisor)
 }
 
-spec fn Stretch.is_clear_between(self, from: Int, to: Int, height: Int) -> Bool {
-  every place in from..to + 1 { @is_clear(place, height) }
+spec fn Stretch.is_clear_between(self, from: Int, to: Int, threshold: Int) -> Bool {
+  every place in from..to + 1 { @is_clear(place, threshold) }
 }
 
-// A place that clears a height vouches for all those uphill from it, at that height or a lower one.
-proof fn all_clear_uphill(stretch: Stretch, place: Int, height: Int, lower: Int) {
-  require stretch.from <= place <= stretch.to, stretch.is_clear(place, height), lower <= height
+// A place that clears a threshold vouches for all those uphill from it, at that threshold or a
+// lower one.
+proof fn all_clear_uphill(stretch: Stretch, place: Int, threshold: Int, lower: Int) {
+  require stretch.from <= place <= stretch.to,
+    stretch.is_clear(place, threshold),
+    lower <= threshold
   claim if stretch.trend(place) >= 0 {
     stretch.is_clear_between(place, stretch.to, lower)
   } else {
     stretch.is_clear_between(stretch.from, place, lower)
   }
 
-  clears_lower(stretch, place, height, lower)
+  clears_lower(stretch, place, threshold, lower)
   if stretch.trend(place) >= 0 {
     prove every other in place + 1..stretch.to + 1 { stretch.is_clear(other, lower) } by {
       clears_uphill(stretch, place, other, lower)
@@ -234,19 +237,19 @@ proof fn all_clear_uphill(stretch: Stretch, place: Int, height: Int, lower: Int)
   }
 }
 
-proof fn stretch_clears_lower(stretch: Stretch, ground: Profile, height: Int) {
-  require stretch.lies_on(ground), stretch.is_clear_between(stretch.from, stretch.to, height)
+proof fn stretch_clears_lower(stretch: Stretch, ground: Profile, threshold: Int) {
+  require stretch.lies_on(ground), stretch.is_clear_between(stretch.from, stretch.to, threshold)
   claim every lower: Clearance {
-    if lower <= height {
+    if lower <= threshold {
       is_clear_between(stretch.span, stretch.radio, ground, stretch.from, stretch.to, lower)
     }
   }
 
   prove every lower: Clearance {
-    if lower <= height { stretch.is_clear_between(stretch.from, stretch.to, lower) }
+    if lower <= threshold { stretch.is_clear_between(stretch.from, stretch.to, lower) }
   } by {
     prove every place in stretch.from..stretch.to + 1 { stretch.is_clear(place, lower) } by {
-      clears_lower(stretch, place, height, lower)
+      clears_lower(stretch, place, threshold, lower)
     }
   }
 }

@@ -88,17 +88,17 @@ pub fn clearance(span: Span, radio: Radio?, ground: Profile, place: Int) -> Int 
 pub data Scene { span: Span, radio: Radio?, ground: Profile }
 
 // Scenes are drawn small, so that ties and places that just clear are common.
-pub type Height = Int where -8 <= it <= 8
+pub type Small = Int where -8 <= it <= 8
 pub type Gap = Int where 1 <= it <= 12
-pub type Survey = List<(Gap, Height)> where 1 <= it.size <= 6
+pub type Survey = List<(Gap, Small)> where 1 <= it.size <= 6
 pub type Link = wire | low_band | high_band | far_band | small_earth | flat_earth
 
 pub data Sketch {
   survey: Survey,
   margins: (Gap, Gap),  // how far the survey goes beyond the supports, plus one
-  supports: (Height, Height),
+  supports: (Small, Small),
   has_heights: Bool,  // whether those are heights, with their signs dropped, or elevations
-  sag: Height,
+  sag: Small,
   link: Link,
   is_huge: Bool,  // whether it's blown up to numbers of 18 digits
 }
@@ -106,10 +106,10 @@ pub data Sketch {
 pub fn Sketch.scene(self) -> Scene {
   unit = if @is_huge { max_centimetres / 8 } else { 1 }
   var points: List<Point> = [Point { distance: -5, elevation: 0 }]
-  for (gap, height) in @survey {
+  for (gap, elevation) in @survey {
     points.push(Point {
       distance: points[points.size - 1].distance + gap,
-      elevation: height * unit,
+      elevation: elevation * unit,
     })
   }
 

@@ -54,13 +54,13 @@ spec fn elevations_at(span: Span, ground: Profile, place: Int) -> Elevations {
   }
 }
 
-// The straight line between the supports, less the sag, the ground, any bulge and this height.
+// The straight line between the supports, less the sag, the ground, any bulge and this threshold.
 spec fn headroom(
   span: Span,
   radio: Radio?,
   given: Elevations,
   place: Int,
-  height: Int,
+  threshold: Int,
 ) -> Fraction {
   opaque
 
@@ -70,7 +70,7 @@ spec fn headroom(
   chord = start.numerator * end.denominator * b + end.numerator * start.denominator * a
   wire = chord * (a + b) - 4 * span.sag * a * b * denominators
   rest = Fraction {
-    numerator: wire - height * square * denominators,
+    numerator: wire - threshold * square * denominators,
     denominator: square * denominators,
   }.minus(ground)
 
@@ -85,17 +85,29 @@ spec fn zone_squared(span: Span, radio: Radio?, place: Int) -> Fraction {
   Fraction { numerator: 10_800 * a * b, denominator: link.megahertz * (a + b) }
 }
 
-// Whether the true clearance at this place, with these elevations, is at least `height`.
-spec fn clears_over(span: Span, radio: Radio?, given: Elevations, place: Int, height: Int) -> Bool {
+// Whether the true clearance at this place, with these elevations, is at least `threshold`.
+spec fn clears_over(
+  span: Span,
+  radio: Radio?,
+  given: Elevations,
+  place: Int,
+  threshold: Int,
+) -> Bool {
   opaque
 
-  headroom(span, radio, given, place, height).reaches_root(zone_squared(span, radio, place))
+  headroom(span, radio, given, place, threshold).reaches_root(zone_squared(span, radio, place))
 }
 
-// Whether the true clearance at this place is at least `height`. If that's the need, and this is
+// Whether the true clearance at this place is at least `threshold`. If that's the need, and this is
 // false, the place is short.
-pub spec fn is_clear(span: Span, radio: Radio?, ground: Profile, place: Int, height: Int) -> Bool {
-  clears_over(span, radio, elevations_at(span, ground, place), place, height)
+pub spec fn is_clear(
+  span: Span,
+  radio: Radio?,
+  ground: Profile,
+  place: Int,
+  threshold: Int,
+) -> Bool {
+  clears_over(span, radio, elevations_at(span, ground, place), place, threshold)
 }
 
 pub spec fn is_clear_between(
@@ -104,9 +116,9 @@ pub spec fn is_clear_between(
   ground: Profile,
   from: Int,
   to: Int,
-  height: Int,
+  threshold: Int,
 ) -> Bool {
-  every place in from..to + 1 { is_clear(span, radio, ground, place, height) }
+  every place in from..to + 1 { is_clear(span, radio, ground, place, threshold) }
 }
 
 // Whether no place from `from` to `to` has less clearance than this, and the one that it names has

@@ -15,7 +15,7 @@ pub proof fn clears_own_height(
   claim is_clear(span, radio, ground, support.distance, need) == (need <= height)
 
   given = elevations_at(span, ground, support.distance)
-  headroom_by_height(span, radio, given, support.distance, height, need)
+  headroom_by_threshold(span, radio, given, support.distance, height, need)
   headroom_at_support(span, radio, given, support.distance, height)
 }
 
@@ -66,20 +66,20 @@ pub proof fn was_is_earlier_least(
   }
 }
 
-proof fn headroom_by_height(
+proof fn headroom_by_threshold(
   span: Span,
   radio: Radio?,
   given: Elevations,
   place: Int,
-  height: Int,
+  threshold: Int,
   other: Int,
 ) {
   require given.start.denominator > 0, given.end.denominator > 0, given.ground.denominator > 0
   claim {
-    room = headroom(span, radio, given, place, height)
+    room = headroom(span, radio, given, place, threshold)
     room.denominator > 0
       and headroom(span, radio, given, place, other) == Fraction {
-        numerator: room.numerator + (height - other) * room.denominator,
+        numerator: room.numerator + (threshold - other) * room.denominator,
         denominator: room.denominator,
       }
   } by {
@@ -92,15 +92,15 @@ proof fn is_clear_lower(
   radio: Radio?,
   ground: Profile,
   place: Int,
-  height: Int,
+  threshold: Int,
   lower: Int,
 ) {
-  require is_clear(span, radio, ground, place, height), lower <= height
+  require is_clear(span, radio, ground, place, threshold), lower <= threshold
   claim is_clear(span, radio, ground, place, lower)
 
   given = elevations_at(span, ground, place)
-  headroom_by_height(span, radio, given, place, height, lower)
-  (room, zone) = (headroom(span, radio, given, place, height), zone_squared(span, radio, place))
+  headroom_by_threshold(span, radio, given, place, threshold, lower)
+  (room, zone) = (headroom(span, radio, given, place, threshold), zone_squared(span, radio, place))
   more = headroom(span, radio, given, place, lower)
   more_room_exceeds(
     room.numerator,

@@ -65,8 +65,8 @@ fn Stretch.boundary_near(
   after
 }
 
-// A stretch's clearance is about height + tilt × a - bend × a × b - √(zone × a × b).
-data Curve { start: Centimetres, length: F64, height: F64, tilt: F64, bend: F64, zone: F64 }
+// A stretch's clearance is about base + tilt × a - bend × a × b - √(zone × a × b).
+data Curve { start: Centimetres, length: F64, base: F64, tilt: F64, bend: F64, zone: F64 }
 
 fn Top.fraction(self) -> F64 { F64(@remainder) / F64(@divisor) }
 
@@ -82,7 +82,7 @@ fn Stretch.curve(self) -> Curve {
   Curve {
     start: @span.start.distance,
     length,
-    height: F64(@start.whole - @incline.sample.elevation)
+    base: F64(@start.whole - @incline.sample.elevation)
       + @start.fraction()
       - grade * F64(@span.start.distance - @incline.sample.distance),
     tilt: (F64(@end.whole - @start.whole) + @end.fraction() - @start.fraction()) / length - grade,
@@ -107,10 +107,10 @@ fn Curve.boundary(self, from: Centimetres, to: Centimetres, goal: Goal) -> Centi
   after
 }
 
-fn Curve.clears(self, place: Centimetres, height: Clearance) -> Bool {
+fn Curve.clears(self, place: Centimetres, threshold: Clearance) -> Bool {
   a = F64(place - @start)
   b = @length - a
-  room = @height - F64(height) + (@tilt - @bend * b) * a
+  room = @base - F64(threshold) + (@tilt - @bend * b) * a
   room * room.abs() >= @zone * a * b
 }
 

@@ -135,35 +135,36 @@ fn Stretch.scale(self) -> Integer {
   @refine(flat.mul_int(radio.earth_radius_km).mul_int(200_000), 0, 0)
 }
 
-// How far the wire is above this height, times L², leaving out the tops' remainders.
-fn Stretch.wire_above(self, a: Side, b: Side, height: Clearance) -> i128 {
+// The wire's elevation less this threshold, times L², leaving out the tops' remainders.
+fn Stretch.wire_above(self, a: Side, b: Side, threshold: Clearance) -> i128 {
   claim result
-    == ((@start.whole - height) * b + (@end.whole - height) * a) * (a + b) - @span.sag * 4 * (a * b)
+    == ((@start.whole - threshold) * b + (@end.whole - threshold) * a) * (a + b)
+      - @span.sag * 4 * (a * b)
 
-  i128(@start.whole - height) * (b * (a + b))
-    + i128(@end.whole - height) * (a * (a + b))
+  i128(@start.whole - threshold) * (b * (a + b))
+    + i128(@end.whole - threshold) * (a * (a + b))
     - i128(@span.sag * 4) * (a * b)
 }
 
-// How far the clearance exceeds this height, before the Fresnel zone, in the units of `refine`.
-fn Stretch.room(self, place: Centimetres, height: Clearance) -> Integer {
+// How far the clearance exceeds this threshold, before the Fresnel zone, in the units of `refine`.
+fn Stretch.room(self, place: Centimetres, threshold: Clearance) -> Integer {
   require @from <= place <= @to
 
-  claim result.value() == @exact_room(place, height)
+  claim result.value() == @exact_room(place, threshold)
 
   (a, b) = @sides(place)
-  coarse = @combine(@wire_above(a, b, height), @incline.scaled_elevation(place), a * b)
+  coarse = @combine(@wire_above(a, b, threshold), @incline.scaled_elevation(place), a * b)
   @refine(coarse, b * @span.length(), a * @span.length())
 }
 
-// Whether the unrounded clearance is at least this height.
-fn Stretch.clears(self, place: Centimetres, height: Clearance) -> Bool {
+// Whether the unrounded clearance is at least this threshold.
+fn Stretch.clears(self, place: Centimetres, threshold: Clearance) -> Bool {
   require @from <= place <= @to
 
-  claim result == @is_clear(place, height)
+  claim result == @is_clear(place, threshold)
 
-  proof clear_by_room(self, place, height)
-  room = @room(place, height)
+  proof clear_by_room(self, place, threshold)
+  room = @room(place, threshold)
   if is_negative(room) { return false }
   radio = @radio else return true
   (a, b) = @sides(place)
@@ -173,7 +174,7 @@ fn Stretch.clears(self, place: Centimetres, height: Clearance) -> Bool {
   prove @zone_divisor() == radio.megahertz * @length() and @side_product(place) == a * b
   prove @zone_weight() == scale.value() * scale.value() * 10_800
   prove room_square.value()
-    == @exact_room(place, height) * @exact_room(place, height) * @zone_divisor()
+    == @exact_room(place, threshold) * @exact_room(place, threshold) * @zone_divisor()
   prove zone_square.value() == @zone_weight() * @side_product(place)
   room_square.compare(zone_square) >= 0
 }
@@ -186,8 +187,8 @@ fn Stretch.clearance(self, place: Centimetres) -> Clearance {
 
   division = @room(place, 0).div_rem_floor(@scale()) else panic("the scale is positive")
   whole = division.quotient.to_int() else panic("a clearance fits in an Int")
-  proof room_by_height(self, place, whole)
-  proof room_by_height(self, place, whole + 1)
+  proof room_by_threshold(self, place, whole)
+  proof room_by_threshold(self, place, whole + 1)
   prove whole * @exact_scale() <= @exact_room(place, 0) < (whole + 1) * @exact_scale()
   proof clear_by_room(self, place, whole)
   proof clear_by_room(self, place, whole + 1)
@@ -201,8 +202,8 @@ fn Stretch.clearance(self, place: Centimetres) -> Clearance {
   if @clears(place, estimate) { estimate } else { to_clearance(estimate - 1) }
 }
 
-fn to_clearance(height: i128) -> Clearance {
-  Clearance.of(height) else panic("a clearance is within four times the range of an elevation")
+fn to_clearance(number: i128) -> Clearance {
+  Clearance.of(number) else panic("a clearance is within four times the range of an elevation")
 }
 
 fn is_negative(number: Integer) -> Bool {

@@ -20,8 +20,8 @@ spec fn Stretch.elevations_at(self, place: Int) -> Elevations {
   }
 }
 
-spec fn Stretch.is_clear(self, place: Int, height: Int) -> Bool {
-  clears_over(@span, @radio, @elevations_at(place), place, height)
+spec fn Stretch.is_clear(self, place: Int, threshold: Int) -> Bool {
+  clears_over(@span, @radio, @elevations_at(place), place, threshold)
 }
 
 spec fn Stretch.lies_on(self, ground: Profile) -> Bool {
@@ -49,9 +49,9 @@ spec fn Stretch.refined(self, coarse: Int, start_weight: Int, end_weight: Int) -
 
 spec fn Stretch.exact_scale(self) -> Int { @refined(@combined(@length() * @length(), 0, 0), 0, 0) }
 
-spec fn Stretch.exact_room(self, place: Int, height: Int) -> Int {
+spec fn Stretch.exact_room(self, place: Int, threshold: Int) -> Int {
   (a, b) = (place - @span.start.distance, @span.end.distance - place)
-  chord = (@start.whole - height) * b + (@end.whole - height) * a
+  chord = (@start.whole - threshold) * b + (@end.whole - threshold) * a
   wire = chord * @length() - @span.sag * 4 * (a * b)
   @refined(
     @combined(wire, @incline.elevation_at(place).numerator, a * b),
@@ -74,27 +74,27 @@ spec fn Stretch.zone_divisor(self) -> Int {
   if @radio is some(radio) { radio.megahertz * @length() } else { 1 }
 }
 
-proof fn clear_by_room(stretch: Stretch, place: Int, height: Int) {
-  claim stretch.is_clear(place, height) == exceeds_root(
-    stretch.exact_room(place, height),
+proof fn clear_by_room(stretch: Stretch, place: Int, threshold: Int) {
+  claim stretch.is_clear(place, threshold) == exceeds_root(
+    stretch.exact_room(place, threshold),
     stretch.zone_weight() * stretch.side_product(place),
     stretch.zone_divisor(),
   )
 
-  room = headroom(stretch.span, stretch.radio, stretch.elevations_at(place), place, height)
+  room = headroom(stretch.span, stretch.radio, stretch.elevations_at(place), place, threshold)
   zone = zone_squared(stretch.span, stretch.radio, place)
-  prove room.numerator == stretch.exact_room(place, height) by { cases stretch.radio is none }
+  prove room.numerator == stretch.exact_room(place, threshold) by { cases stretch.radio is none }
   prove room.denominator == stretch.exact_scale() by { cases stretch.radio is none }
   prove zone.denominator == stretch.zone_divisor()
   prove zone.numerator * room.denominator * room.denominator
     == stretch.zone_weight() * stretch.side_product(place)
-  prove stretch.is_clear(place, height) == room.reaches_root(zone)
+  prove stretch.is_clear(place, threshold) == room.reaches_root(zone)
 }
 
-proof fn room_by_height(stretch: Stretch, place: Int, height: Int) {
+proof fn room_by_threshold(stretch: Stretch, place: Int, threshold: Int) {
   claim stretch.exact_scale() > 0
-  claim stretch.exact_room(place, height)
-    == stretch.exact_room(place, 0) - height * stretch.exact_scale()
+  claim stretch.exact_room(place, threshold)
+    == stretch.exact_room(place, 0) - threshold * stretch.exact_scale()
 }
 
 proof fn more_room_exceeds(room: Int, more: Int, square: Int, divisor: Int) {
@@ -102,16 +102,16 @@ proof fn more_room_exceeds(room: Int, more: Int, square: Int, divisor: Int) {
   claim exceeds_root(more, square, divisor)
 }
 
-proof fn clears_lower(stretch: Stretch, place: Int, height: Int, lower: Int) {
-  require stretch.is_clear(place, height), lower <= height
+proof fn clears_lower(stretch: Stretch, place: Int, threshold: Int, lower: Int) {
+  require stretch.is_clear(place, threshold), lower <= threshold
   claim stretch.is_clear(place, lower)
 
-  clear_by_room(stretch, place, height)
+  clear_by_room(stretch, place, threshold)
   clear_by_room(stretch, place, lower)
-  room_by_height(stretch, place, height)
-  room_by_height(stretch, place, lower)
+  room_by_threshold(stretch, place, threshold)
+  room_by_threshold(stretch, place, lower)
   more_room_exceeds(
-    stretch.exact_room(place, height),
+    stretch.exact_room(place, threshold),
     stretch.exact_room(place, lower),
     stretch.zone_weight() * stretch.side_product(place),
     stretch.zone_divisor(),
@@ -149,9 +149,9 @@ proof fn estimate_is_close(stretch: Stretch, place: Int, whole: Int, zone: Int) 
   (scale, square) = (stretch.exact_scale(), stretch.side_product(place) * 10_800)
   (low, high) = (whole - zone - 1, whole - zone + 1)
   clear_by_room(stretch, place, low)
-  room_by_height(stretch, place, low)
+  room_by_threshold(stretch, place, low)
   root_brackets(stretch.exact_room(place, low), scale, zone, square, stretch.zone_divisor())
   clear_by_room(stretch, place, high)
-  room_by_height(stretch, place, high)
+  room_by_threshold(stretch, place, high)
   root_brackets(stretch.exact_room(place, high), scale, zone, square, stretch.zone_divisor())
 }

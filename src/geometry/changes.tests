@@ -1,13 +1,13 @@
 import ./geometry { Point }
 
 // A survey of six places, each of which it may skip.
-type Height = Int where 0 <= it <= 2
-type Places = [Height?; 6] where it.any(height => height is not none)
+type Elevation = Int where 0 <= it <= 2
+type Places = [Elevation?; 6] where it.any(sample => sample is not none)
 
 fn survey_of(places: Places) -> Profile {
   var points = List<Point>()
-  for distance, height in places {
-    if height is some(elevation) { points.push(Point { distance, elevation }) }
+  for distance, sample in places {
+    if sample is some(elevation) { points.push(Point { distance, elevation }) }
   }
 
   Profile.of(points) else panic("it has a point, and is in order")

@@ -3,9 +3,9 @@ import xxh
 
 // Surveys are drawn small, so that ties and lines that just touch a sample are common.
 type Gap = Int where 1 <= it <= 4
-type Height = Int where -6 <= it <= 6
+type Elevation = Int where -6 <= it <= 6
 type SmallTolerance = Int where 0 <= it <= 5
-type Survey = List<(Gap, Height)> where 1 <= it.size <= 24
+type Survey = List<(Gap, Elevation)> where 1 <= it.size <= 24
 
 fn samples_of(survey: Survey) -> List<Point> {
   var samples = List<Point>(), distance = -5
