@@ -32,9 +32,9 @@ fn report(status: Status, message: LogLine) -> u8 {
 
 fn status_of(e: StoreError) -> Status {
   match e {
-    :no_store | :bad_copy | :log_unavailable(_) | :log_refused(_) => :failed
-    :log_unfinished | :log_stuck => :failed
-    :damaged_log(_) | :no_catalog | :lost_entries => :damaged
+    :no_store | :bad_copy | :catalog_unavailable(_) | :catalog_unwritten(_) => :failed
+    :catalog_unfinished | :catalog_unsynced => :failed
+    :damaged_catalog(_) | :no_catalog | :lost_entries => :damaged
     :missing_samples(_) | :damaged_samples(_, _) => :damaged
     :unconfirmed | :no_receipt(_, _) => :unconfirmed
   }

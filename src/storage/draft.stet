@@ -31,7 +31,7 @@ internal fn Draft.commit(take self) -> Entry {
 
   position = wal.write(@entry.encode()) catch reason {
     @abandon()
-    fail StoreError.log_refused(reason)
+    fail StoreError.catalog_unwritten(reason)
   }
 
   // From here on the entry may survive whatever happens, so its samples have to stay.

@@ -1,23 +1,27 @@
 // Where a store keeps things in its folder.
 //
-//     catalog.0, catalog.1, catalog.end    the write-ahead log, with an entry for each revision
+//     catalog.0, catalog.1, catalog.end    the catalog, which is a write-ahead log of revisions
 //     revisions/000001.samples             one revision's samples, which are never changed
-//     revisions/000001.stored              an empty receipt, made once the log has that revision
+//     revisions/000001.stored              an empty receipt, made once the catalog has that revision
 import io
 
-internal const log_name = "catalog"
+internal const catalog_name = "catalog"
 
-// The log is in one of these two files, and moves to the other when it recovers from a crash.
-internal fn log_files(folder: Path) -> List<Path> {
-  ["{folder}/{log_name}.0", "{folder}/{log_name}.1"]
+// The catalog is in one of these two files, and moves to the other when it recovers from a crash.
+internal fn catalog_files(folder: Path) -> List<Path> {
+  ["{folder}/{catalog_name}.0", "{folder}/{catalog_name}.1"]
 }
+
+// The log notes its length here.
+internal fn catalog_end_file(folder: Path) -> Path { "{folder}/{catalog_name}.end" }
 
 internal fn samples_folder(folder: Path) -> Path { "{folder}/revisions" }
 
 // Whether the log has been started. A first import makes both of its files, and then writes to one,
 // before it saves anything else.
 internal fn has_log(folder: Path) -> Bool {
-  log_files(folder).all(file => io.stat(file)?.kind == :file) and log_files(folder).any(is_in_use)
+  catalog_files(folder).all(file => io.stat(file)?.kind == :file)
+    and catalog_files(folder).any(is_in_use)
 }
 
 // The last step of creating a log is to put this much in its spare file. If the disk refuses that,
@@ -26,14 +30,14 @@ const spare_log_bytes = 64
 
 // Whether a log that has no entries was created in full.
 internal fn has_finished_log(folder: Path) -> Bool {
-  log_files(folder).any(file => io.stat(file) is some(stat) and stat.size >= spare_log_bytes)
+  catalog_files(folder).any(file => io.stat(file) is some(stat) and stat.size >= spare_log_bytes)
 }
 
 // Whether there's anything under the names that a new store would write to.
 internal fn has_contents(folder: Path) -> Bool {
   io.exists(samples_folder(folder))
-    or log_files(folder).any(is_in_use)
-    or is_in_use("{folder}/{log_name}.end")
+    or catalog_files(folder).any(is_in_use)
+    or is_in_use(catalog_end_file(folder))
 }
 
 fn is_in_use(file: Path) -> Bool {

@@ -15,16 +15,16 @@ import ./layout
 
 pub type StoreError =
   | no_store
-  | damaged_log(error.Error)
+  | damaged_catalog(error.Error)
   | no_catalog
   | lost_entries
   | missing_samples(Entry)
   | damaged_samples(Entry, sample_file.Damage)
   | bad_copy
-  | log_unavailable(error.Error)
-  | log_refused(system.FsError)
-  | log_unfinished
-  | log_stuck
+  | catalog_unavailable(error.Error)
+  | catalog_unwritten(system.FsError)
+  | catalog_unfinished
+  | catalog_unsynced
   | unconfirmed
   | no_receipt(Entry, io.Error)
 
@@ -32,16 +32,16 @@ pub StoreError is Shown {
   fn text(self) -> LogLine {
     match self {
       :no_store => "there's no store in that folder"
-      :damaged_log(e) => "the catalog is damaged, or isn't a catalog ({e}), so {store_or_not()}"
+      :damaged_catalog(e) => "the catalog is damaged, or isn't a catalog ({e}), so {store_or_not()}"
       :no_catalog => "there's no complete catalog, so {store_or_not()}"
       :lost_entries => "the catalog is damaged: there are saved revisions that it doesn't list"
       :missing_samples(entry) => "{describe(entry)} is damaged: its file of samples is missing"
       :damaged_samples(entry, damage) => "{describe(entry)} is damaged: {damage.message}"
       :bad_copy => "the samples didn't read back as they were written, so nothing was stored"
-      :log_unavailable(e) => "couldn't open the catalog: {e}"
-      :log_refused(reason) => "couldn't write the catalog, so nothing was stored: {reason}"
-      :log_unfinished => "couldn't finish creating the catalog, so nothing was stored"
-      :log_stuck => "couldn't sync the catalog, so nothing was stored"
+      :catalog_unavailable(e) => "couldn't open the catalog: {e}"
+      :catalog_unwritten(reason) => "couldn't write the catalog, so nothing was stored: {reason}"
+      :catalog_unfinished => "couldn't finish creating the catalog, so nothing was stored"
+      :catalog_unsynced => "couldn't sync the catalog, so nothing was stored"
       :unconfirmed => "couldn't sync the catalog, so the revision may or may not have been stored"
       :no_receipt(entry, e) => "{describe(entry)} was stored, but its receipt wasn't: {e}"
     }
@@ -84,7 +84,7 @@ pub fn open(folder: Path) -> Store fails StoreError | io.Error {
 
   // An import that was killed may have left an entry that isn't durable yet. If it were shown and
   // then lost in a power cut, its number would be given to other samples.
-  for file in layout.log_files(folder) {
+  for file in layout.catalog_files(folder) {
     io.sync(file) catch io.Error { reason: :read_only | :unsupported, .. } {}
   }
 
@@ -99,8 +99,8 @@ fn read_catalog(folder: Path) -> Catalog fails StoreError | io.Error {
   if not layout.has_log(folder) and layout.has_contents(folder) { fail StoreError.no_catalog }
 
   var catalog = Catalog.new()
-  wal.read(folder, layout.log_name, record => replay(edit catalog, record)) catch e {
-    fail if e.cause is :missing { StoreError.no_store } else { log_error(e) }
+  wal.read(folder, layout.catalog_name, record => replay(edit catalog, record)) catch e {
+    fail if e.cause is :missing { StoreError.no_store } else { catalog_error(e) }
   }
 
   require_no_lost_entries(folder, catalog)
@@ -183,10 +183,10 @@ fn append_revision(folder: Path, path: PathName, survey: Profile) -> Entry {
   var catalog = Catalog.new()
   var log = wal.open_existing(
     folder,
-    layout.log_name,
+    layout.catalog_name,
     record => replay(edit catalog, record),
   ) catch e {
-    fail log_error(e)
+    fail catalog_error(e)
   }
 
   require_no_lost_entries(folder, catalog)
@@ -194,7 +194,7 @@ fn append_revision(folder: Path, path: PathName, survey: Profile) -> Entry {
   // The next import would empty an unfinished log to start it again. If that one was interrupted
   // too, whatever this one had saved would be in a folder with no catalog, and be refused.
   if catalog.file_count == 0 and not layout.has_finished_log(folder) {
-    fail StoreError.log_unfinished
+    fail StoreError.catalog_unfinished
   }
 
   // This isn't a `BlockingLog`, which never notes its length, and so can't tell if it loses its
@@ -239,7 +239,7 @@ fn write_revision(folder: Path, catalog: Catalog, path: PathName, survey: Profil
   claim before io.remove(_, _) { not wal.write returned _ }
 
   // The next file is only known to be free once the log's recovery from any crash is durable.
-  if not wal.wait_synced(wal.last_seq()) { fail StoreError.log_stuck }
+  if not wal.wait_synced(wal.last_seq()) { fail StoreError.catalog_unsynced }
 
   pending = draft.begin(folder, catalog, path, survey)
   read_back(folder, pending.entry(), survey) catch e {
@@ -290,8 +290,8 @@ fn replay(edit catalog: Catalog, record: [u8]) -> Bool {
   Entry.decode(record) is some(entry) and catalog.add(entry)
 }
 
-fn log_error(e: error.Error) -> StoreError {
-  if e.cause is :damaged { :damaged_log(e) } else { :log_unavailable(e) }
+fn catalog_error(e: error.Error) -> StoreError {
+  if e.cause is :damaged { :damaged_catalog(e) } else { :catalog_unavailable(e) }
 }
 
 // An interrupted import leaves at most the next file of samples, with no receipt. If there's more,
