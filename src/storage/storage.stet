@@ -11,6 +11,7 @@ import formats/catalog { Catalog, Entry, PathName }
 import formats/sample_file
 import server/wal
 import ./draft
+import ./folder_state { require_no_lost_entries }
 import ./layout
 
 pub type StoreError =
@@ -96,7 +97,7 @@ fn read_catalog(folder: Path) -> Catalog fails StoreError | io.Error {
   claim if succeeds { wal.read(folder) returned _ }
   claim if succeeds { is_current(result, folder) }
 
-  if not layout.has_log(folder) and layout.has_contents(folder) { fail StoreError.no_catalog }
+  if folder_state.of(folder) is :refused { fail StoreError.no_catalog }
 
   var catalog = Catalog.new()
   wal.read(folder, layout.catalog_name, record => replay(edit catalog, record)) catch e {
@@ -191,9 +192,10 @@ fn append_revision(folder: Path, path: PathName, survey: Profile) -> Entry {
 
   require_no_lost_entries(folder, catalog)
 
-  // The next import would empty an unfinished log to start it again. If that one was interrupted
-  // too, whatever this one had saved would be in a folder with no catalog, and be refused.
-  if catalog.file_count == 0 and not layout.has_finished_log(folder) {
+  // `wal.open_existing` succeeds even if the disk refuses its spare file. The next import would
+  // empty such a catalog to start it again. If that one was interrupted too, whatever this one had
+  // saved would be in a folder with no catalog, and be refused.
+  if catalog.file_count == 0 and folder_state.of(folder) is not :store {
     fail StoreError.catalog_unfinished
   }
 
@@ -292,22 +294,4 @@ fn replay(edit catalog: Catalog, record: [u8]) -> Bool {
 
 fn catalog_error(e: error.Error) -> StoreError {
   if e.cause is :damaged { :damaged_catalog(e) } else { :catalog_unavailable(e) }
-}
-
-// An interrupted import leaves at most the next file of samples, with no receipt. If there's more,
-// the catalog is out of date, as after a partial restore, and imports would overwrite revisions.
-fn require_no_lost_entries(folder: Path, catalog: Catalog) {
-  claim io.list_names(layout.samples_folder(folder)) called
-  claim every io.list_names(_) returned names {
-    succeeds == every file: Size {
-      (if names.has(layout.name_of(:samples, file)) { file <= catalog.file_count + 1 })
-        and (if names.has(layout.name_of(:receipt, file)) { file <= catalog.file_count })
-    }
-  }
-
-  names = layout.saved_names(folder)
-  if layout.has_later(names, :samples, catalog.file_count + 1)
-      or layout.has_later(names, :receipt, catalog.file_count) {
-    fail StoreError.lost_entries
-  }
 }
