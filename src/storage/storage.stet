@@ -190,6 +190,7 @@ fn append_revision(folder: Path, path: PathName, survey: Profile) -> Entry {
     fail catalog_error(e)
   }
 
+  prove has_whole_log(catalog)
   require_no_lost_entries(folder, catalog)
 
   // `wal.open_existing` succeeds even if the disk refuses its spare file. The next import would
