@@ -47,9 +47,9 @@ fn Stretch.is_rising(self, place: Centimetres) -> Bool {
   prove slope.value() == @room_slope(place)
   radio = @radio else return not is_negative(slope)
 
-  // The zone's derivative is (b - a) × √(10,800 / (4 × a × b × MHZ × L)).
+  // The zone's derivative is (b - a) × √(zone_factor / (4 × a × b × MHZ × L)).
   growth = signed_square(slope).mul_int(4 * a * b).mul_int(radio.megahertz).mul_int(@span.length())
-  zone_growth = signed_square(@scale().mul_int(b - a)).mul_int(10_800)
+  zone_growth = signed_square(@scale().mul_int(b - a)).mul_int(zone_factor)
   proof room_by_threshold(self, place, 0)
   prove @side_slope(place) == b - a and @side_product(place) == a * b
   prove growth.value()
@@ -87,7 +87,7 @@ fn Spot.is_below(self, other: Spot) -> Bool {
   // Multiplying by MHZ × L as well leaves whole numbers under the zones' roots.
   divisor = Integer.from_int(radio.megahertz).mul_int(@stretch.span.length())
   scales = scale.mul(other_scale)
-  weight = scales.mul(scales).mul(divisor).mul_int(10_800)
+  weight = scales.mul(scales).mul(divisor).mul_int(zone_factor)
   is_below_roots(
     gap.mul(divisor),
     weight.mul_int(@side_product()),

@@ -1,4 +1,5 @@
-// What clearance means, for the claims. These share no arithmetic with the code.
+// What clearance means, for the claims. These share no arithmetic with the code, and so spell out
+// their own constants.
 part of clearance
 
 // The denominator is always positive.

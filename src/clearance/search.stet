@@ -74,7 +74,10 @@ fn Stretch.curve(self) -> Curve {
   length = F64(@span.length())
   grade = F64(@incline.rise) / F64(@incline.run)
   (bulge, zone) = if @radio is some(radio) {
-    (1.0 / (200_000.0 * F64(radio.earth_radius_km)), 10_800.0 / (F64(radio.megahertz) * length))
+    (
+      1.0 / (F64(bulge_factor) * F64(radio.earth_radius_km)),
+      F64(zone_factor) / (F64(radio.megahertz) * length),
+    )
   } else {
     (0.0, 0.0)
   }

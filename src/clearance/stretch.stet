@@ -2,6 +2,13 @@
 // the zone is a square root, so it's compared by squaring.
 part of clearance
 
+// The earth's bulge is a × b / its diameter, which in centimetres is this times its radius in km.
+const bulge_factor = 2 * 100_000
+
+// The first Fresnel zone is √(wavelength × a × b / L), where the wavelength in centimetres is taken
+// as 30,000 / MHZ. A link has to clear 60% of the zone, and that's squared to go under the root.
+const zone_factor = 30_000 * 60 * 60 / (100 * 100)
+
 // The ground from a sample up to, but not including, the next.
 data Incline { sample: Point, rise: Rise, run: Run }
 type Rise = Int where -2 * max_centimetres <= it <= 2 * max_centimetres
@@ -95,8 +102,8 @@ fn Stretch.sides(self, place: Centimetres) -> (Side, Side) {
   (place - @span.start.distance, @span.end.distance - place)
 }
 
-// Returns wire / L² - ground / run - bulge / (200,000 × KM), multiplied by those three divisors.
-// There's no bulge without a radio.
+// Returns wire / L² - ground / run - bulge / (bulge_factor × KM), multiplied by those three
+// divisors. There's no bulge without a radio.
 fn Stretch.combine(self, wire: i128, ground: i128, bulge: Int) -> Integer {
   claim result.value() == @combined(wire, ground, bulge)
 
@@ -106,7 +113,7 @@ fn Stretch.combine(self, wire: i128, ground: i128, bulge: Int) -> Integer {
   radio = @radio else return flat
   flat
     .mul_int(radio.earth_radius_km)
-    .mul_int(200_000)
+    .mul_int(bulge_factor)
     .sub(Integer.from_i128(i128(square) * @incline.run).mul_int(bulge))
 }
 
@@ -123,7 +130,7 @@ fn Stretch.refine(self, take coarse: Integer, start_weight: Int, end_weight: Int
     .add(Integer.from_i128(i128(@end.remainder) * @start.divisor).mul_int(end_weight))
     .mul_int(@incline.run)
   radio = @radio else return whole.add(flat)
-  whole.add(flat.mul_int(radio.earth_radius_km).mul_int(200_000))
+  whole.add(flat.mul_int(radio.earth_radius_km).mul_int(bulge_factor))
 }
 
 // What a centimetre is in the units of `refine`.
@@ -132,7 +139,7 @@ fn Stretch.scale(self) -> Integer {
 
   flat = Integer.from_i128(i128(@span.length() * @span.length()) * @incline.run)
   radio = @radio else return @refine(flat, 0, 0)
-  @refine(flat.mul_int(radio.earth_radius_km).mul_int(200_000), 0, 0)
+  @refine(flat.mul_int(radio.earth_radius_km).mul_int(bulge_factor), 0, 0)
 }
 
 // The wire's elevation less this threshold, times L², leaving out the tops' remainders.
@@ -170,9 +177,9 @@ fn Stretch.clears(self, place: Centimetres, threshold: Clearance) -> Bool {
   (a, b) = @sides(place)
   scale = @scale()
   room_square = room.mul(room).mul_int(radio.megahertz).mul_int(@span.length())
-  zone_square = scale.mul(scale).mul_int(10_800).mul_int(a * b)
+  zone_square = scale.mul(scale).mul_int(zone_factor).mul_int(a * b)
   prove @zone_divisor() == radio.megahertz * @length() and @side_product(place) == a * b
-  prove @zone_weight() == scale.value() * scale.value() * 10_800
+  prove @zone_weight() == scale.value() * scale.value() * zone_factor
   prove room_square.value()
     == @exact_room(place, threshold) * @exact_room(place, threshold) * @zone_divisor()
   prove zone_square.value() == @zone_weight() * @side_product(place)
@@ -196,7 +203,7 @@ fn Stretch.clearance(self, place: Centimetres) -> Clearance {
 
   // With both parts rounded down, their difference is right or a centimetre too high.
   (a, b) = @sides(place)
-  zone = Int(i128(a * b) * 10_800 / (i128(radio.megahertz) * @span.length())).isqrt()
+  zone = Int(i128(a * b) * zone_factor / (i128(radio.megahertz) * @span.length())).isqrt()
   proof estimate_is_close(self, place, whole, zone)
   estimate = to_clearance(i128(whole) - zone)
   if @clears(place, estimate) { estimate } else { to_clearance(estimate - 1) }

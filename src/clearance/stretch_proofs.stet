@@ -38,7 +38,7 @@ spec fn Stretch.combined(self, wire: Int, ground: Int, bulge: Int) -> Int {
   square = @length() * @length()
   flat = wire * @incline.run - ground * square
   radio = @radio else return flat
-  flat * radio.earth_radius_km * 200_000 - square * @incline.run * bulge
+  flat * radio.earth_radius_km * bulge_factor - square * @incline.run * bulge
 }
 
 spec fn Stretch.refined(self, coarse: Int, start_weight: Int, end_weight: Int) -> Int {
@@ -67,7 +67,7 @@ spec fn exceeds_root(room: Int, square: Int, divisor: Int) -> Bool {
 
 // The zone is √(zone_weight × a × b / zone_divisor), in the units of `refine`.
 spec fn Stretch.zone_weight(self) -> Int {
-  if @radio is none { 0 } else { @exact_scale() * @exact_scale() * 10_800 }
+  if @radio is none { 0 } else { @exact_scale() * @exact_scale() * zone_factor }
 }
 
 spec fn Stretch.zone_divisor(self) -> Int {
@@ -141,12 +141,13 @@ proof fn estimate_is_close(stretch: Stretch, place: Int, whole: Int, zone: Int) 
     <= stretch.exact_room(place, 0)
     < (whole + 1) * stretch.exact_scale()
   require stretch.radio is not none, zone >= 0
-  require zone * zone * stretch.zone_divisor() <= stretch.side_product(place) * 10_800
-  require stretch.side_product(place) * 10_800 < (zone + 1) * (zone + 1) * stretch.zone_divisor()
+  require zone * zone * stretch.zone_divisor() <= stretch.side_product(place) * zone_factor
+  require stretch.side_product(place) * zone_factor
+    < (zone + 1) * (zone + 1) * stretch.zone_divisor()
   claim stretch.is_clear(place, whole - zone - 1)
   claim not stretch.is_clear(place, whole - zone + 1)
 
-  (scale, square) = (stretch.exact_scale(), stretch.side_product(place) * 10_800)
+  (scale, square) = (stretch.exact_scale(), stretch.side_product(place) * zone_factor)
   (low, high) = (whole - zone - 1, whole - zone + 1)
   clear_by_room(stretch, place, low)
   room_by_threshold(stretch, place, low)
