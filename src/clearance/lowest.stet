@@ -42,8 +42,13 @@ fn Stretch.is_rising(self, place: Centimetres) -> Bool {
 
   (a, b) = @sides(place)
   climb = i128(@end.whole - @start.whole) * @span.length()
-  coarse = @combine(climb - i128(@span.sag) * 4 * (b - a), @incline.rise, b - a)
-  slope = @refine(coarse, -@span.length(), @span.length())
+  slope = @scaled_sum(
+    wire: climb - i128(@span.sag) * 4 * (b - a),
+    start_weight: -@span.length(),
+    end_weight: @span.length(),
+    ground: @incline.rise,
+    bulge: b - a,
+  )
   prove slope.value() == @room_slope(place)
   radio = @radio else return not is_negative(slope)
 

@@ -8,8 +8,8 @@ spec fn Stretch.side_slope(self, place: Int) -> Int {
 
 spec fn Stretch.room_slope(self, place: Int) -> Int {
   climb = (@end.whole - @start.whole) * @length()
-  coarse = @combined(climb - @span.sag * 4 * @side_slope(place), @incline.rise, @side_slope(place))
-  @refined(coarse, -@length(), @length())
+  wire = climb - @span.sag * 4 * @side_slope(place)
+  @exact_sum(wire, -@length(), @length(), @incline.rise, @side_slope(place))
 }
 
 spec fn signed_squared(number: Int) -> Int {
@@ -43,7 +43,7 @@ proof fn tangents(stretch: Stretch, place: Int, other: Int, threshold: Int) {
     <= stretch.side_product(place) + stretch.side_slope(place) * (other - place)
 
   step = other - place
-  bend = stretch.refined(stretch.combined(4 * stretch.span.sag, 0, -1), 0, 0)
+  bend = stretch.exact_sum(4 * stretch.span.sag, 0, 0, 0, -1)
   prove bend >= 0
   prove stretch.exact_room(other, threshold)
       == stretch.exact_room(place, threshold)

@@ -102,47 +102,72 @@ fn Stretch.sides(self, place: Centimetres) -> (Side, Side) {
   (place - @span.start.distance, @span.end.distance - place)
 }
 
-// Returns wire / L² - ground / run - bulge / (bulge_factor × KM), multiplied by those three
-// divisors. There's no bulge without a radio.
-fn Stretch.combine(self, wire: i128, ground: i128, bulge: Int) -> Integer {
-  claim result.value() == @combined(wire, ground, bulge)
+// Before the Fresnel zone, both the clearance and its slope are a sum of this form:
+//
+//     (wire + start_weight × start's fraction + end_weight × end's fraction) / L²
+//       - ground / run
+//       - bulge / (bulge_factor × KM)
+//
+// A top's fraction is its remainder / divisor, and there's no bulge without a radio. This returns
+// the sum times `scale`, which makes it a whole number.
+fn Stretch.scaled_sum(
+  self,
+  wire: i128,
+  start_weight: Int,
+  end_weight: Int,
+  ground: i128,
+  bulge: Int,
+) -> Integer {
+  claim result.value() == @exact_sum(wire, start_weight, end_weight, ground, bulge)
+
+  partial = @sum_without_fractions(wire, ground, bulge)
+  if @has_whole_tops() { return partial }
+  @times_top_divisors(partial).add(@sum_of_fractions(start_weight, end_weight))
+}
+
+// The product of all the divisors in `scaled_sum`, which is what a centimetre is in its units.
+fn Stretch.scale(self) -> Integer {
+  claim result.value() == @exact_scale()
+
+  square = @span.length() * @span.length()
+  partial = @times_bulge_divisor(Integer.from_i128(i128(square) * @incline.run))
+  if @has_whole_tops() { partial } else { @times_top_divisors(partial) }
+}
+
+// Whole tops have no fractions to add, and divisors of 1. Every line of elevations has them, and
+// large numbers are slow, so that work is skipped.
+fn Stretch.has_whole_tops(self) -> Bool { @start.divisor == 1 and @end.divisor == 1 }
+
+// The wire, the ground and the bulge, times every divisor but the tops'.
+fn Stretch.sum_without_fractions(self, wire: i128, ground: i128, bulge: Int) -> Integer {
+  claim result.value() == @exact_without_fractions(wire, ground, bulge)
 
   square = @span.length() * @span.length()
   flat =
     Integer.from_i128(wire).mul_int(@incline.run).sub(Integer.from_i128(ground).mul_int(square))
-  radio = @radio else return flat
-  flat
-    .mul_int(radio.earth_radius_km)
-    .mul_int(bulge_factor)
-    .sub(Integer.from_i128(i128(square) * @incline.run).mul_int(bulge))
+  if @radio is none { return flat }
+  @times_bulge_divisor(flat).sub(Integer.from_i128(i128(square) * @incline.run).mul_int(bulge))
 }
 
-// Adds the tops' remainders to a result of `combine`, each as a weight / L² of itself, and
-// multiplies the sum by both tops' divisors.
-fn Stretch.refine(self, take coarse: Integer, start_weight: Int, end_weight: Int) -> Integer {
-  claim result.value() == @refined((old coarse).value(), start_weight, end_weight)
+// The tops' weighted fractions, times every divisor.
+fn Stretch.sum_of_fractions(self, start_weight: Int, end_weight: Int) -> Integer {
+  claim result.value() == @exact_fractions(start_weight, end_weight)
 
-  if @start.divisor == 1 and @end.divisor == 1 { return coarse }
-  whole = coarse.mul_int(@start.divisor).mul_int(@end.divisor)
-  if start_weight == 0 and end_weight == 0 { return whole }
-  flat = Integer.from_i128(i128(@start.remainder) * @end.divisor)
-    .mul_int(start_weight)
-    .add(Integer.from_i128(i128(@end.remainder) * @start.divisor).mul_int(end_weight))
-    .mul_int(@incline.run)
-  radio = @radio else return whole.add(flat)
-  whole.add(flat.mul_int(radio.earth_radius_km).mul_int(bulge_factor))
+  start = Integer.from_i128(i128(@start.remainder) * @end.divisor).mul_int(start_weight)
+  end = Integer.from_i128(i128(@end.remainder) * @start.divisor).mul_int(end_weight)
+  @times_bulge_divisor(start.add(end).mul_int(@incline.run))
 }
 
-// What a centimetre is in the units of `refine`.
-fn Stretch.scale(self) -> Integer {
-  claim result.value() == @exact_scale()
-
-  flat = Integer.from_i128(i128(@span.length() * @span.length()) * @incline.run)
-  radio = @radio else return @refine(flat, 0, 0)
-  @refine(flat.mul_int(radio.earth_radius_km).mul_int(bulge_factor), 0, 0)
+fn Stretch.times_top_divisors(self, number: Integer) -> Integer {
+  number.mul_int(@start.divisor).mul_int(@end.divisor)
 }
 
-// The wire's elevation less this threshold, times L², leaving out the tops' remainders.
+fn Stretch.times_bulge_divisor(self, take number: Integer) -> Integer {
+  radio = @radio else return number
+  number.mul_int(radio.earth_radius_km).mul_int(bulge_factor)
+}
+
+// The wire's elevation less this threshold, times L², leaving out the tops' fractions.
 fn Stretch.wire_above(self, a: Side, b: Side, threshold: Clearance) -> i128 {
   claim result
     == ((@start.whole - threshold) * b + (@end.whole - threshold) * a) * (a + b)
@@ -153,15 +178,20 @@ fn Stretch.wire_above(self, a: Side, b: Side, threshold: Clearance) -> i128 {
     - i128(@span.sag * 4) * (a * b)
 }
 
-// How far the clearance exceeds this threshold, before the Fresnel zone, in the units of `refine`.
+// How far the clearance exceeds this threshold, before the Fresnel zone, times `scale`.
 fn Stretch.room(self, place: Centimetres, threshold: Clearance) -> Integer {
   require @from <= place <= @to
 
   claim result.value() == @exact_room(place, threshold)
 
   (a, b) = @sides(place)
-  coarse = @combine(@wire_above(a, b, threshold), @incline.scaled_elevation(place), a * b)
-  @refine(coarse, b * @span.length(), a * @span.length())
+  @scaled_sum(
+    wire: @wire_above(a, b, threshold),
+    start_weight: b * @span.length(),
+    end_weight: a * @span.length(),
+    ground: @incline.scaled_elevation(place),
+    bulge: a * b,
+  )
 }
 
 // Whether the unrounded clearance is at least this threshold.

@@ -34,30 +34,39 @@ spec fn Stretch.side_product(self, place: Int) -> Int {
   (place - @span.start.distance) * (@span.end.distance - place)
 }
 
-spec fn Stretch.combined(self, wire: Int, ground: Int, bulge: Int) -> Int {
+spec fn Stretch.exact_without_fractions(self, wire: Int, ground: Int, bulge: Int) -> Int {
   square = @length() * @length()
   flat = wire * @incline.run - ground * square
   radio = @radio else return flat
   flat * radio.earth_radius_km * bulge_factor - square * @incline.run * bulge
 }
 
-spec fn Stretch.refined(self, coarse: Int, start_weight: Int, end_weight: Int) -> Int {
+spec fn Stretch.exact_fractions(self, start_weight: Int, end_weight: Int) -> Int {
   remainders =
     @start.remainder * @end.divisor * start_weight + @end.remainder * @start.divisor * end_weight
-  coarse * @start.divisor * @end.divisor + @combined(remainders, 0, 0)
+  @exact_without_fractions(remainders, 0, 0)
 }
 
-spec fn Stretch.exact_scale(self) -> Int { @refined(@combined(@length() * @length(), 0, 0), 0, 0) }
+spec fn Stretch.exact_sum(
+  self,
+  wire: Int,
+  start_weight: Int,
+  end_weight: Int,
+  ground: Int,
+  bulge: Int,
+) -> Int {
+  @exact_without_fractions(wire, ground, bulge) * @start.divisor * @end.divisor
+    + @exact_fractions(start_weight, end_weight)
+}
+
+// A wire of L², with no other term, stands for a centimetre.
+spec fn Stretch.exact_scale(self) -> Int { @exact_sum(@length() * @length(), 0, 0, 0, 0) }
 
 spec fn Stretch.exact_room(self, place: Int, threshold: Int) -> Int {
   (a, b) = (place - @span.start.distance, @span.end.distance - place)
   chord = (@start.whole - threshold) * b + (@end.whole - threshold) * a
   wire = chord * @length() - @span.sag * 4 * (a * b)
-  @refined(
-    @combined(wire, @incline.elevation_at(place).numerator, a * b),
-    b * @length(),
-    a * @length(),
-  )
+  @exact_sum(wire, b * @length(), a * @length(), @incline.elevation_at(place).numerator, a * b)
 }
 
 // Whether room ≥ √(square / divisor).
@@ -65,7 +74,7 @@ spec fn exceeds_root(room: Int, square: Int, divisor: Int) -> Bool {
   room >= 0 and room * room * divisor >= square
 }
 
-// The zone is √(zone_weight × a × b / zone_divisor), in the units of `refine`.
+// The zone is √(zone_weight × a × b / zone_divisor), in the units of `scaled_sum`.
 spec fn Stretch.zone_weight(self) -> Int {
   if @radio is none { 0 } else { @exact_scale() * @exact_scale() * zone_factor }
 }
