@@ -79,15 +79,5 @@ fn Stretch.short_dip(self, need: Need) -> Centimetres? {
   claim result is not none or @is_clear_between(@from, @to, need)
 
   lowest = @lowest()
-  proof if lowest.clearance < need and @is_clear(lowest.place, need) {
-    clears_lower(self, lowest.place, need, lowest.clearance + 1)
-  }
-
-  prove every place in @from..@to + 1 {
-    if need <= lowest.clearance { @is_clear(place, need) }
-  } by {
-    clears_lower(self, place, lowest.clearance, need)
-  }
-
   if lowest.clearance < need { lowest.place } else { none }
 }

@@ -41,13 +41,12 @@ fn least_between(
 
   var stretch = stretch_from(span, radio, ground, from, to)
   var lowest = stretch.lowest()
-  proof stretch_clears_lower(stretch, ground, lowest.clearance)
   while stretch.to < to {
     invariant from <= lowest.place <= stretch.to <= to
     invariant lowest.stretch.span == span
       and lowest.stretch.radio == radio
       and lowest.stretch.lies_on(ground)
-    invariant not lowest.stretch.is_clear(lowest.place, lowest.clearance + 1)
+    invariant lowest.is_exact()
     invariant every threshold: Clearance {
       if threshold <= lowest.clearance {
         is_clear_between(span, radio, ground, from, stretch.to, threshold)
@@ -56,16 +55,7 @@ fn least_between(
 
     stretch = stretch_from(span, radio, ground, stretch.to + 1, to)
     candidate = stretch.lowest()
-    proof stretch_clears_lower(stretch, ground, candidate.clearance)
     lowest = lower(lowest, candidate)
-  }
-
-  prove every threshold: Clearance {
-    if threshold > lowest.clearance { not is_clear(span, radio, ground, lowest.place, threshold) }
-  } by {
-    if lowest.stretch.is_clear(lowest.place, threshold) {
-      clears_lower(lowest.stretch, lowest.place, threshold, lowest.clearance + 1)
-    }
   }
 
   Least { place: lowest.place, clearance: lowest.clearance }

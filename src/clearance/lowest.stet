@@ -5,32 +5,62 @@ part of clearance
 data Spot { stretch: Stretch, place: Centimetres, clearance: Clearance }
   where stretch.from <= place <= stretch.to
 
+// Whether the place clears every threshold up to this clearance, and none above it.
+spec fn Spot.is_exact(self) -> Bool {
+  every threshold: Int {
+    @stretch.is_clear(@place, threshold) == (threshold <= @clearance)
+  }
+}
+
 fn Stretch.spot(self, place: Centimetres) -> Spot {
   require @from <= place <= @to
 
   claim result.stretch == self and result.place == place
-  claim @is_clear(place, result.clearance) and not @is_clear(place, result.clearance + 1)
+  claim result.is_exact()
 
-  Spot { stretch: self, place, clearance: @clearance(place) }
+  clearance = @clearance(place)
+  spec given = @elevations_at(place)
+  prove every threshold: Int { @is_clear(place, threshold) == (threshold <= clearance) } by {
+    if threshold <= clearance {
+      clears_lower_threshold(@span, @radio, given, place, clearance, threshold)
+    } else if @is_clear(place, threshold) {
+      clears_lower_threshold(@span, @radio, given, place, threshold, clearance + 1)
+    }
+  }
+
+  Spot { stretch: self, place, clearance }
 }
 
 // The first place on a tie.
 fn Stretch.lowest(self) -> Spot {
-  claim result.stretch == self and @is_clear_between(@from, @to, result.clearance)
-  claim not @is_clear(result.place, result.clearance + 1)
+  claim result.stretch == self and result.is_exact()
+  claim every threshold: Int {
+    if threshold <= result.clearance { @is_clear_between(@from, @to, threshold) }
+  }
 
   rises_throughout = @is_rising(@from)
   if rises_throughout or not @is_rising(@to) {
     end = @spot(if rises_throughout { @from } else { @to })
-    proof all_clear_uphill(self, end.place, end.clearance, end.clearance)
+    prove every threshold: Int {
+      if threshold <= end.clearance { @is_clear_between(@from, @to, threshold) }
+    } by {
+      all_clear_uphill(self, end.place, threshold)
+    }
+
     return end
   }
 
   turn = @boundary(@from, @to, :rising)
   (before, after) = (@spot(turn - 1), @spot(turn))
-  spec least = min(before.clearance, after.clearance)
-  proof all_clear_uphill(self, before.place, before.clearance, least)
-  proof all_clear_uphill(self, after.place, after.clearance, least)
+  prove every threshold: Int {
+    if threshold <= min(before.clearance, after.clearance) {
+      @is_clear_between(@from, @to, threshold)
+    }
+  } by {
+    all_clear_uphill(self, before.place, threshold)
+    all_clear_uphill(self, after.place, threshold)
+  }
+
   lower(before, after)
 }
 

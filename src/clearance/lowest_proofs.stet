@@ -213,43 +213,22 @@ spec fn Stretch.is_clear_between(self, from: Int, to: Int, threshold: Int) -> Bo
   every place in from..to + 1 { @is_clear(place, threshold) }
 }
 
-// A place that clears a threshold vouches for all those uphill from it, at that threshold or a
-// lower one.
-proof fn all_clear_uphill(stretch: Stretch, place: Int, threshold: Int, lower: Int) {
-  require stretch.from <= place <= stretch.to,
-    stretch.is_clear(place, threshold),
-    lower <= threshold
+// A place that clears a threshold vouches for all those uphill from it.
+proof fn all_clear_uphill(stretch: Stretch, place: Int, threshold: Int) {
+  require stretch.from <= place <= stretch.to, stretch.is_clear(place, threshold)
   claim if stretch.trend(place) >= 0 {
-    stretch.is_clear_between(place, stretch.to, lower)
+    stretch.is_clear_between(place, stretch.to, threshold)
   } else {
-    stretch.is_clear_between(stretch.from, place, lower)
+    stretch.is_clear_between(stretch.from, place, threshold)
   }
 
-  clears_lower(stretch, place, threshold, lower)
   if stretch.trend(place) >= 0 {
-    prove every other in place + 1..stretch.to + 1 { stretch.is_clear(other, lower) } by {
-      clears_uphill(stretch, place, other, lower)
+    prove every other in place + 1..stretch.to + 1 { stretch.is_clear(other, threshold) } by {
+      clears_uphill(stretch, place, other, threshold)
     }
   } else {
-    prove every other in stretch.from..place { stretch.is_clear(other, lower) } by {
-      clears_uphill(stretch, place, other, lower)
-    }
-  }
-}
-
-proof fn stretch_clears_lower(stretch: Stretch, ground: Profile, threshold: Int) {
-  require stretch.lies_on(ground), stretch.is_clear_between(stretch.from, stretch.to, threshold)
-  claim every lower: Clearance {
-    if lower <= threshold {
-      is_clear_between(stretch.span, stretch.radio, ground, stretch.from, stretch.to, lower)
-    }
-  }
-
-  prove every lower: Clearance {
-    if lower <= threshold { stretch.is_clear_between(stretch.from, stretch.to, lower) }
-  } by {
-    prove every place in stretch.from..stretch.to + 1 { stretch.is_clear(place, lower) } by {
-      clears_lower(stretch, place, threshold, lower)
+    prove every other in stretch.from..place { stretch.is_clear(other, threshold) } by {
+      clears_uphill(stretch, place, other, threshold)
     }
   }
 }
@@ -264,9 +243,9 @@ proof fn only_breach(stretch: Stretch, from: Int, to: Int, need: Int) {
     stretch.is_clear(place, need) != (from <= place <= to)
   }
 
-  if from > stretch.from { all_clear_uphill(stretch, from - 1, need, need) }
-  if to < stretch.to { all_clear_uphill(stretch, to + 1, need, need) }
+  if from > stretch.from { all_clear_uphill(stretch, from - 1, need) }
+  if to < stretch.to { all_clear_uphill(stretch, to + 1, need) }
   prove every place in from..to + 1 { not stretch.is_clear(place, need) } by {
-    if stretch.is_clear(place, need) { all_clear_uphill(stretch, place, need, need) }
+    if stretch.is_clear(place, need) { all_clear_uphill(stretch, place, need) }
   }
 }

@@ -55,13 +55,15 @@ pub proof fn was_is_earlier_least(
   Least { place, clearance } = earlier_row.least
   if row.was is some(was) {
     if was > clearance {
-      is_clear_lower(span, query.radio, earlier, place, was, clearance + 1)
+      given = elevations_at(span, earlier, place)
+      clears_lower_threshold(span, query.radio, given, place, was, clearance + 1)
     }
 
     prove every other in row.from..row.to + 1 {
       if was < clearance { is_clear(span, query.radio, earlier, other, was + 1) }
     } by {
-      is_clear_lower(span, query.radio, earlier, other, clearance, was + 1)
+      given = elevations_at(span, earlier, other)
+      clears_lower_threshold(span, query.radio, given, other, clearance, was + 1)
     }
   }
 }
@@ -87,18 +89,19 @@ proof fn headroom_by_threshold(
   }
 }
 
-proof fn is_clear_lower(
+// A place that clears a threshold clears any lower one.
+proof fn clears_lower_threshold(
   span: Span,
   radio: Radio?,
-  ground: Profile,
+  given: Elevations,
   place: Int,
   threshold: Int,
   lower: Int,
 ) {
-  require is_clear(span, radio, ground, place, threshold), lower <= threshold
-  claim is_clear(span, radio, ground, place, lower)
+  require given.start.denominator > 0, given.end.denominator > 0, given.ground.denominator > 0
+  require clears_over(span, radio, given, place, threshold), lower <= threshold
+  claim clears_over(span, radio, given, place, lower)
 
-  given = elevations_at(span, ground, place)
   headroom_by_threshold(span, radio, given, place, threshold, lower)
   (room, zone) = (headroom(span, radio, given, place, threshold), zone_squared(span, radio, place))
   more = headroom(span, radio, given, place, lower)

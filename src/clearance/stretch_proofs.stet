@@ -111,22 +111,6 @@ proof fn more_room_exceeds(room: Int, more: Int, square: Int, divisor: Int) {
   claim exceeds_root(more, square, divisor)
 }
 
-proof fn clears_lower(stretch: Stretch, place: Int, threshold: Int, lower: Int) {
-  require stretch.is_clear(place, threshold), lower <= threshold
-  claim stretch.is_clear(place, lower)
-
-  clear_by_room(stretch, place, threshold)
-  clear_by_room(stretch, place, lower)
-  room_by_threshold(stretch, place, threshold)
-  room_by_threshold(stretch, place, lower)
-  more_room_exceeds(
-    stretch.exact_room(place, threshold),
-    stretch.exact_room(place, lower),
-    stretch.zone_weight() * stretch.side_product(place),
-    stretch.zone_divisor(),
-  )
-}
-
 // With `zone` the root of square / divisor, rounded down, a room of zone + 1 is enough, and one
 // that's less than `zone` isn't.
 proof fn root_brackets(room: Int, scale: Int, zone: Int, square: Int, divisor: Int) {
