@@ -4,7 +4,7 @@ pub module
 import clearance/line { Height, Level, Sag, Span, Support, max_span }
 import ./csv_input { ParseError, Problem, lines_of, number_in, parse_number, text_lines }
 
-// What the header says that the second column holds, and what to say of a line that can't be read.
+// What the header says that the second column holds, and what to say of a malformed support.
 table Column | malformed: Problem {
   elevations | :not_a_support_by_elevation
   heights    | :not_a_support_by_height
@@ -14,13 +14,13 @@ table Column | malformed: Problem {
 data SupportAndSag { support: Support, sag: Sag }
 
 spec fn supports_in(lines: [[u8]], column: Column) -> [SupportAndSag] {
-  lines.filter_map(line => support_in(line, column))
+  lines.filter_map(text => support_in(text, column))
 }
 
 // The support that a line of text stands for: a distance, a level and a sag, with commas between
 // them.
-spec fn support_in(line: [u8], column: Column) -> SupportAndSag? {
-  (first, some(rest)) = line.cut(',') else return none
+spec fn support_in(text: [u8], column: Column) -> SupportAndSag? {
+  (first, some(rest)) = text.cut(',') else return none
   (second, some(third)) = rest.cut(',') else return none
   (distance, number, sag) = (try number_in(first), try number_in(second), try number_in(third))
   if sag < 0 or (column is :heights and number < 0) { return none }
@@ -28,8 +28,8 @@ spec fn support_in(line: [u8], column: Column) -> SupportAndSag? {
   SupportAndSag { support: Support { distance, level }, sag }
 }
 
-spec fn is_header(line: [u8], column: Column) -> Bool {
-  (first, some(rest)) = line.cut(',') else return false
+spec fn is_header(text: [u8], column: Column) -> Bool {
+  (first, some(rest)) = text.cut(',') else return false
   (second, some(third)) = rest.cut(',') else return false
   first.trim().equals_no_case_ascii("distance_cm")
     and second.trim()
@@ -37,16 +37,16 @@ spec fn is_header(line: [u8], column: Column) -> Bool {
     and third.trim().equals_no_case_ascii("sag_cm")
 }
 
-spec fn is_accepted(line: [u8], column: Column) -> Bool {
-  is_header(line, column) or support_in(line, column) is not none
+spec fn is_accepted(text: [u8], column: Column) -> Bool {
+  is_header(text, column) or support_in(text, column) is not none
 }
 
 // Whether these lines have this column's header, and the spans join their supports, read as it
 // says. No line is passed over unless it's that same header.
 spec fn is_read_as(spans: [Span], lines: [[u8]], column: Column) -> Bool {
-  (any line in lines { is_header(line, column) })
+  (any text in lines { is_header(text, column) })
     and joins(spans, supports_in(lines, column))
-    and every line in lines { is_accepted(line, column) }
+    and every text in lines { is_accepted(text, column) }
 }
 
 // Whether there's a span from each support to the next, with the first one's sag.
@@ -67,7 +67,7 @@ pub fn parse(input: [u8]) -> List<Span> fails ParseError {
   spec var supports: [SupportAndSag] = []
   var spans = List<Span>(), previous: SupportAndSag? = none, previous_number = 0
   var column: Column? = none
-  for line in text_lines(input) {
+  for text_line in text_lines(input) {
     invariant done + _rest.remaining() == lines_of(input)
     invariant joins(spans, supports) and previous == supports.last()
     invariant match column {
@@ -75,24 +75,24 @@ pub fn parse(input: [u8]) -> List<Span> fails ParseError {
       none => done.size == 0 and supports.size == 0
     }
 
-    spec done += [line.text]
-    if column_named_by(line.text) is some(named) {
+    spec done += [text_line.text]
+    if column_named_by(text_line.text) is some(named) {
       if column is some(first) and first != named {
-        fail ParseError.bad_line(line.number, :other_header)
+        fail ParseError.bad_line(text_line.number, :other_header)
       }
 
       column = named
       if previous is none { continue }
     }
 
-    known = column else fail ParseError.bad_line(line.number, :no_header)
-    support = add_support(edit spans, previous, line.text, known) catch problem {
-      fail ParseError.bad_line(line.number, problem)
+    known = column else fail ParseError.bad_line(text_line.number, :no_header)
+    support = add_support(edit spans, previous, text_line.text, known) catch problem {
+      fail ParseError.bad_line(text_line.number, problem)
     }
 
     spec supports += [support]
     previous = support
-    previous_number = line.number
+    previous_number = text_line.number
   }
 
   if previous is some(last) and last.sag != 0 {
@@ -103,12 +103,12 @@ pub fn parse(input: [u8]) -> List<Span> fails ParseError {
   spans
 }
 
-// Returns none unless the line is a header.
-fn column_named_by(line: [u8]) -> Column? {
-  claim every column: Column { (result == column) == is_header(line, column) }
-  claim every column: Column { result is none or support_in(line, column) is none }
+// Returns none unless the text is a header.
+fn column_named_by(text: [u8]) -> Column? {
+  claim every column: Column { (result == column) == is_header(text, column) }
+  claim every column: Column { result is none or support_in(text, column) is none }
 
-  (distance, level, sag) = try fields_of(line)
+  (distance, level, sag) = try fields_of(text)
   if not is_name(distance, "distance_cm") or not is_name(sag, "sag_cm") { return none }
   if is_name(level, "elevation_cm") { return :elevations }
   if is_name(level, "height_cm") { :heights } else { none }
@@ -116,20 +116,20 @@ fn column_named_by(line: [u8]) -> Column? {
 
 fn is_name(field: [u8], name: Str) -> Bool { field.trim().equals_no_case_ascii(name) }
 
-fn fields_of(line: [u8]) -> ([u8], [u8], [u8])? {
-  (first, some(rest)) = line.cut(',') else return none
+fn fields_of(text: [u8]) -> ([u8], [u8], [u8])? {
+  (first, some(rest)) = text.cut(',') else return none
   (second, some(third)) = rest.cut(',') else return none
   (first, second, third)
 }
 
-// Returns this line's support, and adds the span that ends there, unless it's the first.
+// Returns the support in this text, and adds the span that ends there, unless it's the first.
 fn add_support(
   edit spans: List<Span>,
   previous: SupportAndSag?,
-  line: [u8],
+  text: [u8],
   column: Column,
 ) -> SupportAndSag {
-  end = parse_support(line, column)
+  end = parse_support(text, column)
   start = previous else return end
   length = end.support.distance - start.support.distance
   if length <= 0 { fail Problem.out_of_order }
@@ -138,10 +138,10 @@ fn add_support(
   end
 }
 
-fn parse_support(line: [u8], column: Column) -> SupportAndSag {
-  claim if succeeds { support_in(line, column) == result }
+fn parse_support(text: [u8], column: Column) -> SupportAndSag {
+  claim if succeeds { support_in(text, column) == result }
 
-  (distance, level, sag) = fields_of(line) else fail column.malformed
+  (distance, level, sag) = fields_of(text) else fail column.malformed
   SupportAndSag {
     support: Support {
       distance: parse_number(distance, column.malformed),

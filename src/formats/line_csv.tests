@@ -3,7 +3,7 @@ import clearance/line { at_elevation, at_height }
 const header = "distance_cm,elevation_cm,sag_cm\n"
 const height_header = "distance_cm,height_cm,sag_cm\n"
 
-test "each span has the sag of the line that starts it" {
+test "each span has the sag of the support that starts it" {
   expect parse("{header}0,11600,800\n30000,11900,600\n60000,12000,0\n") == [
     Span { start: at_elevation(0, 11600), end: at_elevation(30000, 11900), sag: 800 },
     Span { start: at_elevation(30000, 11900), end: at_elevation(60000, 12000), sag: 600 },
@@ -29,9 +29,9 @@ test "the header has to be there, with these three names" {
   expect parse("\n{heading}\n0,0,0\n1,0,0") fails ParseError.bad_line(2, :no_header)
 }
 
-test "a line that isn't three whole numbers is refused" {
-  line = each("5", "5,1", "5,1,", ",1,0", "5,1,0,0", "5,1,0.5", "5,\"1\",0", header)
-  expect parse("{header}0,0,0\n\n{line}\n9,0,0") fails ParseError.bad_line(
+test "a support that isn't three whole numbers is refused" {
+  text = each("5", "5,1", "5,1,", ",1,0", "5,1,0,0", "5,1,0.5", "5,\"1\",0", header)
+  expect parse("{header}0,0,0\n\n{text}\n9,0,0") fails ParseError.bad_line(
     4,
     :not_a_support_by_elevation,
   )
@@ -41,8 +41,8 @@ test "a number may have 18 digits and no more" {
   far = 999_999_999_999_999_999
   expect parse("{header}{far - 1},{-far},{far}\n{far},{far},0")
     == [Span { start: at_elevation(far - 1, -far), end: at_elevation(far, far), sag: far }]
-  line = each("{far + 1},0,0", "0,{-far - 1},0", "0,0,{far + 1}")
-  expect parse("{header}{line}") fails ParseError.bad_line(2, :too_large)
+  text = each("{far + 1},0,0", "0,{-far - 1},0", "0,0,{far + 1}")
+  expect parse("{header}{text}") fails ParseError.bad_line(2, :too_large)
 }
 
 test "a span is from 1 to 100,000,000 cm long" {
@@ -80,9 +80,9 @@ test "a height isn't negative, and has at most 18 digits" {
   expect parse("{height_header}0,{far + 1},0\n5,0,0") fails ParseError.bad_line(2, :too_large)
 }
 
-test "a line of heights that isn't three whole numbers is refused in its own words" {
-  line = each("5,1", "x,1,0", "5,1.5,0", "5,1,0,0", height_header)
-  expect parse("{height_header}0,0,0\n{line}\n9,0,0") fails ParseError.bad_line(
+test "a support by height that isn't three whole numbers is refused in its own words" {
+  text = each("5,1", "x,1,0", "5,1.5,0", "5,1,0,0", height_header)
+  expect parse("{height_header}0,0,0\n{text}\n9,0,0") fails ParseError.bad_line(
     3,
     :not_a_support_by_height,
   )
@@ -90,8 +90,8 @@ test "a line of heights that isn't three whole numbers is refused in its own wor
 
 test "a file with both headers is refused where the other one first appears" {
   (first, other) = each((header, height_header), (height_header, header))
-  lines = ["\n", "0,0,7\n", "5,0,0\n"]
+  texts = ["\n", "0,0,7\n", "5,0,0\n"]
   count = each(0..=3)
-  input = "{first}{lines[..count].join("")}{other.upper_ascii()}{lines[count..].join("")}{other}"
+  input = "{first}{texts[..count].join("")}{other.upper_ascii()}{texts[count..].join("")}{other}"
   expect parse(input) fails ParseError.bad_line(count + 2, :other_header)
 }
