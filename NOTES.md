@@ -6,7 +6,7 @@
 3. A simplified profile has no vertex that it could do without, and none is raised without need.
 4. A revision reads back as the samples that I imported, whatever is added later. If its files are damaged, I get an error and never other samples.
 5. A revision that I've been told of, or have seen, survives a crash or a power cut. An import that's interrupted leaves a whole revision or none.
-6. An import that creates a store never loses anything that was in my files.
+6. An import that creates a store never loses anything that was in my files, unless they look like what an interrupted import left, as README.md warns.
 7. The least clearance that I'm shown is never more than the true one anywhere in its row, nor a whole centimetre less than the true least.
 8. Every short place is in a listed breach, no other place is, and exit code 0 means there's none.
 9. Heights are never taken for elevations, nor elevations for heights.
@@ -20,7 +20,7 @@
 - A survey may begin with the header `distance_cm,elevation_cm` or `distance,elevation`. Any other header is refused, since it may mean other units.
 - In both kinds of file, a header may be in any case. Blank lines and spaces around a number are ignored, and quotes aren't accepted.
 - The message for a line file with a missing or unknown header gives both headers. One with nothing in it is refused for having too few supports.
-- A line file's first fault is the one that's reported, even if a negative height or the other header comes later. The other header is blamed on the line where it first appears, and a span that's too long on the row that ends it.
+- A line file's first fault is the one that's reported, even if a negative height or the other header comes later. The other header is blamed on the line where it first appears, and a span that's too long on the support that ends it.
 
 ### Commands
 - A path's name is any text that isn't blank and has no control characters. Names are compared exactly, so `Ridge` and `ridge` are two paths.
@@ -34,8 +34,7 @@
 
 ### The store's folder
 - A damaged file of samples affects only its own revision. A damaged catalog stops every command, and is left as it is, until the folder is restored from a backup.
-- A folder has no catalog if `catalog.0` or `catalog.1` is missing, or both are empty. If they're there but don't read as a catalog, they may still be my own files, so that message also says that this is either a damaged store or no store.
-- A `catalog.0` and `catalog.1` that hold only the first few bytes of a new log, or zeros in their place, are taken for what an interrupted import left. They count as a catalog with no revisions.
+- If `catalog.0` and `catalog.1` are there but don't read as a catalog, they may still be my own files, so that message also says that this is either a damaged store or no store.
 - If the disk refuses part of a new catalog, the import exits with 2 and saves nothing else.
 - Stet's log keeps a few more names for itself. It won't create a store beside `store~`, `catalog~.0`, `catalog~.1`, `from/catalog.0` or `from/store/begun`, and the import exits with 2. When it recovers from a crash, it may write `catalog.torn`.
 - A catalog counts as damaged if revisions/ has a receipt (an empty `.stored` file) for a revision that it doesn't list, or any file of samples beyond the one that the next import would write. So restore a backup into an empty folder. Files with other names are ignored.

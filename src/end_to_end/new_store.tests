@@ -86,3 +86,16 @@ test "a folder with no catalog is refused just when it may have the remains of a
     expect snapshot() == before
   })
 }
+
+// README.md warns of this, since such files can't be told from what an interrupted import left.
+test "my own files are written over if they look like the start of a catalog" with scenarios {
+  with_tool(() => {
+    mine = ["site/catalog.end", "site/revisions/000001.samples"]
+    for file in mine { write_file(file, "Mine.\n") }
+    write_file("site/catalog.0", each("\n", "\u{0}"))
+    write_file("site/catalog.1", "")
+    expect run_command("site list") == printed("path,revision,samples\n")
+    expect run_command("site import hill hill.csv").exit_code == 0
+    for file in mine { expect read_file_bytes(file) != "Mine.\n".bytes }
+  })
+}
